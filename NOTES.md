@@ -1,0 +1,17 @@
+# Notes
+
+## Open questions about the spec
+- **Where does a cloth's latest starting time come from?** A recipe can have several dips, so one fixed time wouldn't fit them all. The shop gives a due time and how long each step takes, and the latest starting time is the due time less all the steps that are left.
+- **How are strength and "enough cloths" measured?** Both are in grams of dry cloth, since a shawl uses less dye than a long kain. The shop sets both for each dye.
+- **May the library ask for more reports than the spec lists?** It needs two: that a bath was mixed, which starts its freshness, and that a cloth went in, which uses up strength. If strength were only counted when a dip was finished, it could be promised to a second cloth while the first was soaking.
+- **What does rain stop?** Only drying. Dips go on, since a bath goes stale whatever the weather.
+- **When is a shade judged?** Once for each color, when its dips and drying are over, and not only before the boil. After that, wax or the next color covers it, and it can't be deepened.
+
+## Rules that must always hold
+1. A cloth's steps are done in its recipe's order. None is skipped or counted twice, and further dips are the only thing that's ever added.
+2. No wax is boiled off until the dyer has approved the shade that the cloth has now.
+3. A bath never takes more cloth than its remaining strength allows, and takes none once it's stale.
+4. A cloth at its latest starting time never waits for a fuller batch.
+5. Dye isn't wasted: a bath is only called for when enough cloth is ready for it, or a cloth can't wait.
+6. No cloth is forgotten: each unfinished one is on exactly one work list.
+7. A report that's refused changes nothing.
