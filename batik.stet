@@ -1,2 +1,61 @@
 // Plans a batik workshop's day. The shop's program reports what happens and asks for work lists,
 // and keeps the screen and the clock itself.
+
+// A panic would abort the shop's program.
+must not panic
+
+import ./cloth { Cloth, Need, Step }
+import ./refusal { Refusal }
+
+// All that's known about the workshop. Cloths are numbered from 0, in the order they're added.
+pub type Workshop { cloths: List<Cloth> = [] }
+
+// How far a cloth has come. Its first `done` steps are finished.
+pub data Progress { steps: List<Step>, done: Int, need: Need }
+
+export fn Workshop.new() -> Workshop { Workshop {} }
+
+// Takes on a cloth, and returns its number.
+export fn Workshop.add_cloth(edit self, recipe: [Step]) -> Int fails Refusal {
+  claim if fails { self == old self }
+
+  claim if succeeds {
+    result == old @cloths.size and @cloths == old @cloths + [Cloth.new(recipe)]
+  }
+
+  @cloths.push(Cloth.new(recipe))
+  @cloths.size - 1
+}
+
+// Reports that a step is finished. `step` is its position among the cloth's steps, so a report
+// that's sent twice is refused, and doesn't finish the following step as well.
+export fn Workshop.finish_step(edit self, cloth: Int, step: Int) fails Refusal {
+  claim if fails { self == old self }
+
+  claim if succeeds {
+    step == old @cloths[cloth].done
+      and @cloths[cloth].done == step + 1
+      and @cloths[cloth].steps == old @cloths[cloth].steps
+      and only_changed(@cloths, old @cloths, cloth)
+  }
+
+  @check_cloth(cloth)
+  @cloths[cloth].finish(step)
+}
+
+// Returns a copy of a cloth's steps, and where it is in them.
+export fn Workshop.progress(self, cloth: Int) -> Progress fails Refusal {
+  found = @cloths.get(cloth) else fail :unknown_cloth
+  Progress { steps: found.steps, done: found.done, need: found.need() }
+}
+
+fn Workshop.check_cloth(self, cloth: Int) fails Refusal {
+  claim succeeds == (0 <= cloth < @cloths.size)
+
+  if not 0 <= cloth < @cloths.size { fail :unknown_cloth }
+}
+
+spec fn only_changed<T: Exact>(after: [T], before: [T], changed: Int) -> Bool {
+  after.size == before.size
+    and every at in 0..after.size { at == changed or identical(after[at], before[at]) }
+}

@@ -1,0 +1,19 @@
+import ./samples { dry, wax }
+
+test "each cloth has its own number and its own progress" {
+  var shop = Workshop.new()
+  expect shop.add_cloth([wax, dry]) == 0
+  expect shop.add_cloth([]) fails :empty_recipe
+  expect shop.add_cloth([wax]) == 1
+  shop.finish_step(0, 0)
+  expect shop.progress(0) == Progress { steps: [wax, dry], done: 1, need: :dry }
+  expect shop.progress(1) == Progress { steps: [wax], done: 0, need: :wax }
+}
+
+test "a number that isn't a cloth's is refused" {
+  var shop = Workshop.new()
+  _ = shop.add_cloth([wax])
+  stranger = each(-1, 1, Int.max_value())
+  expect shop.finish_step(stranger, 0) fails :unknown_cloth
+  expect shop.progress(stranger) fails :unknown_cloth
+}
