@@ -1,0 +1,62 @@
+// Tests the library as a C program sees it. test/hosts.sh builds this with the sanitizers on, so
+// a leak or a bad free fails it too.
+#include "batik.h"
+
+#include <stdio.h>
+#include <stdlib.h>
+#include <string.h>
+
+#define CHECK(condition) ((condition) ? (void)0 : fail(__LINE__, #condition))
+#define ACCEPTED(call) CHECK((call).kind == batik_NothingOrRefusal_ok)
+#define REFUSED(call, reason) \
+  do { \
+    batik_NothingOrRefusal answer = (call); \
+    CHECK(answer.kind == batik_NothingOrRefusal_failed && answer.failed == batik_Refusal_##reason); \
+  } while (0)
+#define RECIPE(steps) ((batik_StepSlice){steps, sizeof steps / sizeof *steps})
+#define MINUTES(count) ((count) * INT64_C(60000000))
+
+static const batik_Step wax = {.action = {.kind = batik_Action_wax}, .takes = MINUTES(120)};
+static const batik_Step dry = {.action = {.kind = batik_Action_dry}, .takes = MINUTES(60)};
+
+static void fail(int line, const char *condition) {
+  fprintf(stderr, "tests.c:%d: expected %s\n", line, condition);
+  exit(1);
+}
+
+static int64_t number(batik_IntOrRefusal answer) {
+  CHECK(answer.kind == batik_IntOrRefusal_ok);
+  return answer.ok;
+}
+
+static void test_steps_keep_their_order(void) {
+  batik_Workshop shop;
+  batik_Workshop_new(&shop);
+  batik_Step steps[] = {wax, dry};
+  int64_t cloth = number(batik_Workshop_add_cloth(&shop, RECIPE(steps)));
+  memset(steps, 0, sizeof steps);  // The library has its own copy.
+
+  REFUSED(batik_Workshop_finish_step(&shop, cloth, 1), out_of_order);
+  ACCEPTED(batik_Workshop_finish_step(&shop, cloth, 0));
+  REFUSED(batik_Workshop_finish_step(&shop, cloth, 0), out_of_order);
+  REFUSED(batik_Workshop_finish_step(&shop, INT64_MIN, 0), unknown_cloth);
+
+  batik_ProgressOrRefusal progress = batik_Workshop_progress(&shop, cloth);
+  CHECK(progress.kind == batik_ProgressOrRefusal_ok);
+  CHECK(progress.ok.done == 1 && progress.ok.need.kind == batik_Need_dry);
+  CHECK(progress.ok.steps.size == 2 && progress.ok.steps.data[1].takes == dry.takes);
+  batik_drop_Progress(&progress.ok);
+  batik_drop_Workshop(&shop);
+}
+
+static void test_a_refusal_has_a_message(void) {
+  const char *expected = "the recipe has no steps";
+  batik_Str message = batik_message(batik_Refusal_empty_recipe);
+  CHECK(message.size == strlen(expected) && memcmp(message.data, expected, message.size) == 0);
+}
+
+int main(void) {
+  test_steps_keep_their_order();
+  test_a_refusal_has_a_message();
+  puts("The C tests passed.");
+}
