@@ -9,6 +9,12 @@ import ./refusal { Refusal }
 
 // All that's known about the workshop. Cloths are numbered from 0, in the order they're added.
 pub type Workshop { cloths: List<Cloth> = [] }
+  // Only the dyer approves a shade.
+  claim every method except [approve_shade] {
+    every at, cloth in @cloths {
+      if cloth.is_approved { at < old @cloths.size and (old @cloths)[at].is_approved }
+    }
+  }
 
 // How far a cloth has come. Its first `done` steps are finished.
 pub data Progress { steps: List<Step>, done: Int, need: Need }
@@ -39,8 +45,29 @@ export fn Workshop.finish_step(edit self, cloth: Int, step: Int) fails Refusal {
       and only_changed(@cloths, old @cloths, cloth)
   }
 
+  // A boil needs an approval, and no approval outlasts a dip or a boil.
+  claim if succeeds {
+    match @cloths[cloth].steps[step].action {
+      :boil => old @cloths[cloth].is_approved and not @cloths[cloth].is_approved
+      :dip(_) => not @cloths[cloth].is_approved
+      :wax | :dry => true
+    }
+  }
+
   @check_cloth(cloth)
   @cloths[cloth].finish(step)
+}
+
+// Reports that the dyer is content with the shade of a cloth that's waiting for judgment.
+export fn Workshop.approve_shade(edit self, cloth: Int) fails Refusal {
+  claim succeeds == old (@cloths.get(cloth)?.need() == :judgment)
+  claim if fails { self == old self }
+  claim if succeeds {
+    @cloths[cloth].is_approved and only_changed(@cloths, old @cloths, cloth)
+  }
+
+  @check_cloth(cloth)
+  @cloths[cloth].approve()
 }
 
 // Returns a copy of a cloth's steps, and where it is in them.

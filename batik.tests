@@ -1,4 +1,4 @@
-import ./samples { dry, wax }
+import ./samples { boil, dry, wax }
 
 test "each cloth has its own number and its own progress" {
   var shop = Workshop.new()
@@ -15,5 +15,14 @@ test "a number that isn't a cloth's is refused" {
   _ = shop.add_cloth([wax])
   stranger = each(-1, 1, Int.max_value())
   expect shop.finish_step(stranger, 0) fails :unknown_cloth
+  expect shop.approve_shade(stranger) fails :unknown_cloth
   expect shop.progress(stranger) fails :unknown_cloth
+}
+
+test "an approval is for one cloth" {
+  var shop = Workshop.new()
+  for _ in 0..2 { _ = shop.add_cloth([boil]) }
+  shop.approve_shade(1)
+  expect shop.finish_step(0, 0) fails :not_approved
+  shop.finish_step(1, 0)
 }

@@ -9,28 +9,40 @@ pub type Action = wax | dip(Int) | dry | boil
 pub data Step { action: Action, takes: Duration }
 
 // What a cloth needs next.
-pub type Need = wax | dip(Int) | dry | boil | nothing
+pub type Need = wax | dip(Int) | dry | judgment | boil | nothing
 
 pub type Cloth {
   pub readonly steps: List<Step>,
   // How many steps are finished, which is also the position of the next one.
   pub readonly done: Size = 0,
+  // The position of the latest dip, until wax or a boil follows it.
+  pub readonly last_dip: Size? = none,
+  // Whether the dyer has approved the shade since the last dip or boil.
+  pub readonly is_approved: Bool = false,
 }
   claim @done <= @steps.size
+  claim if @last_dip is some(at) { at < @done and @steps[at].action is :dip(_) }
   // What has been done stays done.
   claim every method { (old @steps)[..old @done].is_prefix_of(@steps[..@done]) }
 
 pub fn Cloth.new(recipe: [Step]) -> Cloth fails Refusal {
-  claim if succeeds { result.steps == recipe and result.done == 0 }
+  claim if succeeds {
+    result.steps == recipe and result.done == 0 and not result.is_approved
+  }
 
   if recipe.is_empty() { fail :empty_recipe }
   if recipe.any(step => step.takes < 0s) { fail :negative_time }
   Cloth { steps: recipe }
 }
 
+pub fn Cloth.next_action(self) -> Action? { @steps.get(@done)?.action }
+
 pub fn Cloth.need(self) -> Need {
-  next = @steps.get(@done) else return :nothing
-  match next.action {
+  claim (result is :boil) == (@next_action() == :boil and @is_approved)
+
+  if @awaits_judgment() { return :judgment }
+  action = @next_action() else return :nothing
+  match action {
     :wax => :wax
     :dip(dye) => :dip(dye)
     :dry => :dry
@@ -38,10 +50,38 @@ pub fn Cloth.need(self) -> Need {
   }
 }
 
+// Every boil waits for the dyer, even if the cloth was never dipped.
+fn Cloth.awaits_judgment(self) -> Bool {
+  not @is_approved and (@has_complete_shade() or @next_action() == :boil)
+}
+
+// A shade is complete when the recipe has no more drying or dips in the same dye to add to it.
+fn Cloth.has_complete_shade(self) -> Bool {
+  at = @last_dip else return false
+  @next_action() != :dry and @next_action() != @steps[at].action
+}
+
 pub fn Cloth.finish(edit self, step: Int) fails Refusal {
-  claim succeeds == old (step == @done and @done < @steps.size)
+  claim succeeds == old (step == @done and @need() is not :judgment | :nothing)
   claim if succeeds { @done == step + 1 and @steps == old @steps } else { self == old self }
 
-  if step != @done or @need() is :nothing { fail :out_of_order }
+  if step != @done or @done == @steps.size { fail :out_of_order }
+  if @awaits_judgment() { fail :not_approved }
+
+  match @steps[@done].action {
+    :wax => @last_dip = none
+    :dip(_) => (@last_dip, @is_approved) = (@done, false)
+    :dry => {}
+    :boil => (@last_dip, @is_approved) = (none, false)
+  }
+
   @done += 1
+}
+
+pub fn Cloth.approve(edit self) fails Refusal {
+  claim succeeds == old (@need() is :judgment)
+  claim self == if succeeds { Cloth { ..old self, is_approved: true } } else { old self }
+
+  if not @awaits_judgment() { fail :nothing_to_judge }
+  @is_approved = true
 }

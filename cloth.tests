@@ -1,15 +1,71 @@
-import ./samples { boil, dry, indigo, wax }
+import ./samples { boil, dry, indigo, soga, wax }
+
+// Meets the cloth's next need, with a dyer who approves of everything.
+fn Cloth.advance(edit self) {
+  if @need() is :judgment { @approve() } else { @finish(@done) }
+}
+
+// Works the cloth to its end, and returns what it needed on the way.
+fn Cloth.work_through(edit self) -> List<Need> {
+  var needs = List<Need>()
+  while @need() is not :nothing {
+    needs.push(@need())
+    @advance()
+  }
+
+  needs
+}
+
+fn needs_of(recipe: [Step]) -> List<Need> {
+  var cloth = Cloth.new(recipe)
+  cloth.work_through()
+}
+
+// Returns a cloth that has come as far as its first judgment.
+fn before_the_dyer(recipe: [Step]) -> Cloth {
+  var cloth = Cloth.new(recipe)
+  while cloth.need() is not :judgment { cloth.advance() }
+  cloth
+}
 
 test "a cloth follows its recipe" {
   var cloth = Cloth.new([wax, indigo, dry, boil])
-  needs: List<Need> = [:wax, :dip(0), :dry, :boil]
-  for step, need in needs {
-    expect cloth.need() == need
-    cloth.finish(step)
-  }
-
-  expect cloth.need() == :nothing
+  expect cloth.work_through() == [:wax, :dip(0), :dry, :judgment, :boil]
   expect cloth.finish(4) fails :out_of_order
+}
+
+test "a shade is judged once, after all of its dips" {
+  expect needs_of([indigo, dry, indigo, dry, boil])
+    == [:dip(0), :dry, :dip(0), :dry, :judgment, :boil]
+}
+
+test "a shade is judged before wax or another color covers it, and at the recipe's end" {
+  expect needs_of([indigo, dry, wax, indigo])
+    == [:dip(0), :dry, :judgment, :wax, :dip(0), :judgment]
+  expect needs_of([indigo, soga, dry]) == [:dip(0), :judgment, :dip(1), :dry, :judgment]
+}
+
+test "each boil needs an approval of its own, even with no dip before it" {
+  expect needs_of([boil, wax, boil]) == [:judgment, :boil, :wax, :judgment, :boil]
+}
+
+test "wax doesn't change a shade that's approved" {
+  expect needs_of([soga, wax, boil]) == [:dip(1), :judgment, :wax, :boil]
+}
+
+test "a boil is refused until the shade is approved" {
+  var cloth = before_the_dyer([wax, indigo, dry, boil])
+  expect cloth.finish(3) fails :not_approved
+  cloth.approve()
+  cloth.finish(3)
+}
+
+test "a shade can't be approved ahead of time" {
+  var cloth = Cloth.new([wax, indigo, dry, boil])
+  for _ in 0..3 {
+    expect cloth.approve() fails :nothing_to_judge
+    cloth.advance()
+  }
 }
 
 test "a step can't be skipped or reported twice" {
