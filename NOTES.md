@@ -15,3 +15,8 @@
 5. Dye isn't wasted: a bath is only called for when enough cloth is ready for it, or a cloth can't wait.
 6. No cloth is forgotten: each unfinished one is on exactly one work list.
 7. A report that's refused changes nothing.
+
+## Other rules
+- Any order of steps is a valid recipe. Every boil needs an approval of its own, even on a cloth that was never dipped.
+- A further dip repeats the cloth's latest dip and the drying that followed it, with the same times.
+- The dyer may take back an approval by asking for further dips, until the cloth goes on to another step. That reopens a finished cloth whose recipe ended with a dip or its drying.

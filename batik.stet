@@ -70,6 +70,21 @@ export fn Workshop.approve_shade(edit self, cloth: Int) fails Refusal {
   @cloths[cloth].approve()
 }
 
+// Reports that a shade is too pale. The cloth's latest dip, with the drying after it, is repeated
+// `count` times, and then the shade is judged again. This also takes back an approval, as long as
+// the cloth hasn't gone on to another step.
+export fn Workshop.add_dips(edit self, cloth: Int, count: u8) fails Refusal {
+  claim if fails { self == old self }
+
+  claim if succeeds {
+    @cloths[cloth].is_deepened(old @cloths[cloth], count)
+      and only_changed(@cloths, old @cloths, cloth)
+  }
+
+  @check_cloth(cloth)
+  @cloths[cloth].add_dips(count)
+}
+
 // Returns a copy of a cloth's steps, and where it is in them.
 export fn Workshop.progress(self, cloth: Int) -> Progress fails Refusal {
   found = @cloths.get(cloth) else fail :unknown_cloth

@@ -16,6 +16,7 @@ test "a number that isn't a cloth's is refused" {
   stranger = each(-1, 1, Int.max_value())
   expect shop.finish_step(stranger, 0) fails :unknown_cloth
   expect shop.approve_shade(stranger) fails :unknown_cloth
+  expect shop.add_dips(stranger, 1) fails :unknown_cloth
   expect shop.progress(stranger) fails :unknown_cloth
 }
 

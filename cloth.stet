@@ -85,3 +85,39 @@ pub fn Cloth.approve(edit self) fails Refusal {
   if not @awaits_judgment() { fail :nothing_to_judge }
   @is_approved = true
 }
+
+// Repeats the latest dip, with the drying that followed it, before the rest of the recipe.
+pub fn Cloth.add_dips(edit self, count: u8) fails Refusal {
+  claim succeeds == (count > 0 and (old self).has_complete_shade())
+  claim if succeeds { @is_deepened(old self, count) } else { self == old self }
+
+  if count == 0 { fail :no_dips }
+  at = @last_dip else fail :nothing_to_judge
+  if not @has_complete_shade() { fail :nothing_to_judge }
+
+  var further = List<Step>()
+  for made in 0..count {
+    invariant further == repeated(@steps[at..@done], made)
+
+    further.extend(@steps[at..@done])
+  }
+
+  @steps = @steps[..@done] + further + @steps[@done..]
+  @is_approved = false
+}
+
+// Whether this is `before` with `count` repeats of its latest dip to do next, and no approval.
+pub spec fn Cloth.is_deepened(self, before: Cloth, count: Int) -> Bool {
+  at = before.last_dip else return false
+  if not at < before.done <= before.steps.size { return false }
+  further = repeated(before.steps[at..before.done], count)
+  @steps == before.steps[..before.done] + further + before.steps[before.done..]
+    and @done == before.done
+    and not @is_approved
+}
+
+spec fn repeated(steps: [Step], count: Int) -> [Step] {
+  claim every step in result { steps.has(step) }
+
+  if count <= 0 { [] } else { repeated(steps, count - 1) + steps }
+}

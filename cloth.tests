@@ -77,3 +77,42 @@ test "a step can't be skipped or reported twice" {
 
 expect Cloth.new([]) fails :empty_recipe
 expect Cloth.new([wax, Step { action: :dry, takes: -1us }]) fails :negative_time
+
+test "further dips repeat the last dip and its drying, and are then judged" {
+  var cloth = before_the_dyer([wax, indigo, dry, boil])
+  cloth.add_dips(2)
+  expect cloth.steps == [wax, indigo, dry, indigo, dry, indigo, dry, boil]
+  expect cloth.work_through() == [:dip(0), :dry, :dip(0), :dry, :judgment, :boil]
+}
+
+test "only the latest color is deepened, and only by as many dips as were asked for" {
+  var cloth = before_the_dyer([indigo, dry, soga, dry, soga, dry])
+  cloth.approve()
+  for _ in 0..4 { cloth.advance() }
+  cloth.add_dips(1)
+  expect cloth.work_through() == [:dip(1), :dry, :judgment]
+}
+
+test "further dips take back an approval" {
+  var cloth = before_the_dyer([wax, indigo, boil])
+  cloth.approve()
+  cloth.add_dips(1)
+  expect cloth.work_through() == [:dip(0), :judgment, :boil]
+}
+
+test "a request for dips that's sent twice counts once" {
+  var cloth = before_the_dyer([indigo, dry])
+  expect cloth.add_dips(0) fails :no_dips
+  cloth.add_dips(255)
+  expect cloth.add_dips(255) fails :nothing_to_judge
+  expect cloth.steps.size == 2 * 256
+}
+
+test "a cloth that's undyed, or has been waxed since its dip, can't be deepened" {
+  var undyed = before_the_dyer([wax, boil])
+  expect undyed.add_dips(1) fails :nothing_to_judge
+
+  var waxed = before_the_dyer([indigo, dry, wax, boil])
+  for _ in 0..2 { waxed.advance() }
+  expect waxed.add_dips(1) fails :nothing_to_judge
+}

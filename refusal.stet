@@ -6,6 +6,7 @@ pub table Refusal  | sentence: Str {
   out_of_order     | "that isn't the cloth's next step"
   not_approved     | "the dyer has to approve the shade first"
   nothing_to_judge | "the cloth has no shade that's ready to be judged"
+  no_dips          | "at least one further dip has to be asked for"
 }
 
 Refusal is Shown {
