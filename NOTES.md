@@ -20,3 +20,4 @@
 - Any order of steps is a valid recipe. Every boil needs an approval of its own, even on a cloth that was never dipped.
 - A further dip repeats the cloth's latest dip and the drying that followed it, with the same times.
 - The dyer may take back an approval by asking for further dips, until the cloth goes on to another step. That reopens a finished cloth whose recipe ended with a dip or its drying.
+- Each dye has one bath at a time. Mixing is accepted even if no list called for it, and what was left of the old bath is lost.

@@ -6,9 +6,11 @@ must not panic
 
 import ./cloth { Cloth, Need, Step }
 import ./refusal { Refusal }
+import ./vat { Bath, Dye, Vat }
 
-// All that's known about the workshop. Cloths are numbered from 0, in the order they're added.
-pub type Workshop { cloths: List<Cloth> = [] }
+// All that's known about the workshop. Cloths and dyes are each numbered from 0, in the order
+// they're added.
+pub type Workshop { cloths: List<Cloth> = [], vats: List<Vat> = [] }
   // Only the dyer approves a shade.
   claim every method except [approve_shade] {
     every at, cloth in @cloths {
@@ -21,6 +23,17 @@ pub data Progress { steps: List<Step>, done: Int, need: Need }
 
 export fn Workshop.new() -> Workshop { Workshop {} }
 
+// Adds a dye that recipes can use, and returns its number.
+export fn Workshop.add_dye(edit self, dye: Dye) -> Int fails Refusal {
+  claim if fails { self == old self }
+  claim if succeeds {
+    result == old @vats.size and @vats == old @vats + [Vat.new(dye)]
+  }
+
+  @vats.push(Vat.new(dye))
+  @vats.size - 1
+}
+
 // Takes on a cloth, and returns its number.
 export fn Workshop.add_cloth(edit self, recipe: [Step]) -> Int fails Refusal {
   claim if fails { self == old self }
@@ -31,6 +44,21 @@ export fn Workshop.add_cloth(edit self, recipe: [Step]) -> Int fails Refusal {
 
   @cloths.push(Cloth.new(recipe))
   @cloths.size - 1
+}
+
+// Reports that a bath was mixed at `now`. It replaces any earlier bath of that dye.
+export fn Workshop.mix_bath(edit self, dye: Int, now: Moment) fails Refusal {
+  claim if fails { self == old self }
+
+  claim if succeeds {
+    @vats[dye].bath is some(bath)
+      and bath.strength_left == old @vats[dye].dye.strength
+      and bath.stale_at == now + old @vats[dye].dye.stays_fresh
+      and only_changed(@vats, old @vats, dye)
+  }
+
+  if not 0 <= dye < @vats.size { fail :unknown_dye }
+  @vats[dye].mix(now)
 }
 
 // Reports that a step is finished. `step` is its position among the cloth's steps, so a report
@@ -89,6 +117,12 @@ export fn Workshop.add_dips(edit self, cloth: Int, count: u8) fails Refusal {
 export fn Workshop.progress(self, cloth: Int) -> Progress fails Refusal {
   found = @cloths.get(cloth) else fail :unknown_cloth
   Progress { steps: found.steps, done: found.done, need: found.need() }
+}
+
+// Returns a dye's bath, or none if it has no fresh one.
+export fn Workshop.fresh_bath(self, dye: Int, now: Moment) -> Bath? fails Refusal {
+  found = @vats.get(dye) else fail :unknown_dye
+  found.fresh_bath(now)
 }
 
 fn Workshop.check_cloth(self, cloth: Int) fails Refusal {

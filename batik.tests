@@ -1,4 +1,4 @@
-import ./samples { boil, dry, wax }
+import ./samples { at, boil, dry, indigo_dye, soga_dye, wax }
 
 test "each cloth has its own number and its own progress" {
   var shop = Workshop.new()
@@ -26,4 +26,18 @@ test "an approval is for one cloth" {
   shop.approve_shade(1)
   expect shop.finish_step(0, 0) fails :not_approved
   shop.finish_step(1, 0)
+}
+
+test "each dye has a bath of its own" {
+  var shop = Workshop.new()
+  expect shop.add_dye(indigo_dye) == 0
+  expect shop.add_dye(soga_dye) == 1
+  shop.mix_bath(1, at(1h))
+  expect shop.fresh_bath(0, at(1h)) is none
+  expect shop.fresh_bath(1, at(1h)) == Bath { strength_left: 800, stale_at: at(7h) }
+  expect shop.fresh_bath(1, at(7h)) is none
+
+  stranger = each(-1, 2)
+  expect shop.mix_bath(stranger, at(1h)) fails :unknown_dye
+  expect shop.fresh_bath(stranger, at(1h)) fails :unknown_dye
 }

@@ -7,6 +7,10 @@ pub table Refusal  | sentence: Str {
   not_approved     | "the dyer has to approve the shade first"
   nothing_to_judge | "the cloth has no shade that's ready to be judged"
   no_dips          | "at least one further dip has to be asked for"
+  unknown_dye      | "there's no dye with that number"
+  unusable_dye     | "a dye needs some strength, some time to stay fresh, and a batch that fits in a bath"
+  no_fresh_bath    | "there's no fresh bath of that dye"
+  bath_too_weak    | "the bath hasn't enough strength left for the cloth"
 }
 
 Refusal is Shown {

@@ -1,0 +1,61 @@
+// A dye, and the bath that was last mixed from it.
+
+import ./refusal { Refusal }
+
+// How a dye's baths behave. Weights are in grams of dry cloth.
+pub data Dye {
+  // How much cloth one bath can dye.
+  strength: u32,
+  // How much cloth has to be ready to justify mixing a bath. It's at most `strength`.
+  worth_mixing: u32,
+  // How long after it's mixed a bath goes stale.
+  stays_fresh: Duration,
+}
+
+pub data Bath { strength_left: u32, stale_at: Moment }
+
+pub type Vat { pub readonly dye: Dye, pub readonly bath: Bath? = none }
+  claim if @bath is some(bath) { bath.strength_left <= @dye.strength }
+
+pub fn Vat.new(dye: Dye) -> Vat fails Refusal {
+  claim if succeeds { result.dye == dye and result.bath is none }
+
+  if dye.strength == 0 or dye.worth_mixing > dye.strength or dye.stays_fresh <= 0s {
+    fail :unusable_dye
+  }
+
+  Vat { dye }
+}
+
+pub fn Vat.fresh_bath(self, now: Moment) -> Bath? {
+  claim result == if @bath is some(bath) and now < bath.stale_at { @bath } else { none }
+
+  bath = try @bath
+  if now >= bath.stale_at { none } else { bath }
+}
+
+// Pours away whatever is left of the last bath.
+pub fn Vat.mix(edit self, now: Moment) {
+  @bath = Bath { strength_left: @dye.strength, stale_at: now + @dye.stays_fresh }
+}
+
+pub fn Vat.admit(edit self, grams: u32, now: Moment) fails Refusal {
+  claim succeeds
+    == (old @bath is some(bath) and now < bath.stale_at and grams <= bath.strength_left)
+
+  claim if succeeds { @has_admitted(old self, grams, now) } else { self == old self }
+
+  bath = @fresh_bath(now) else fail :no_fresh_bath
+  if grams > bath.strength_left { fail :bath_too_weak }
+  @bath = Bath { ..bath, strength_left: bath.strength_left - grams }
+}
+
+// Whether `before` had a fresh bath, and this is that bath with exactly `grams` less strength.
+pub spec fn Vat.has_admitted(self, before: Vat, grams: Int, now: Moment) -> Bool {
+  before.bath is some(was)
+    and @bath is some(bath)
+    and now < was.stale_at
+    and bath.stale_at == was.stale_at
+    and bath.strength_left + grams == was.strength_left
+    and @dye == before.dye
+}
