@@ -21,3 +21,5 @@
 - A further dip repeats the cloth's latest dip and the drying that followed it, with the same times.
 - The dyer may take back an approval by asking for further dips, until the cloth goes on to another step. That reopens a finished cloth whose recipe ended with a dip or its drying.
 - Each dye has one bath at a time. Mixing is accepted even if no list called for it, and what was left of the old bath is lost.
+- A bath only has to be fresh when a cloth goes in. The dip may end after the bath has gone stale or been replaced.
+- A cloth is refused if it weighs nothing, or more than a new bath of one of its dyes can take, since it would wait forever.

@@ -4,13 +4,25 @@
 // A panic would abort the shop's program.
 must not panic
 
-import ./cloth { Cloth, Need, Step }
+import ./cloth { Action, Cloth, Need, Step }
 import ./refusal { Refusal }
 import ./vat { Bath, Dye, Vat }
 
 // All that's known about the workshop. Cloths and dyes are each numbered from 0, in the order
 // they're added.
 pub type Workshop { cloths: List<Cloth> = [], vats: List<Vat> = [] }
+  // No cloth is taken on that could never be dipped.
+  claim every cloth in @cloths {
+    every step in cloth.steps { can_take(@vats, step.action, cloth.grams) }
+  }
+  // A cloth only gets into a bath by `immerse`, which charges the bath for it.
+  claim every method except [immerse] {
+    every at, cloth in @cloths {
+      if cloth.is_soaking { at < old @cloths.size and (old @cloths)[at].is_soaking }
+    }
+  }
+  // Nothing else changes a bath, apart from mixing a new one.
+  claim every method except [immerse, mix_bath] { (old @vats).is_prefix_of(@vats) }
   // Only the dyer approves a shade.
   claim every method except [approve_shade] {
     every at, cloth in @cloths {
@@ -34,15 +46,21 @@ export fn Workshop.add_dye(edit self, dye: Dye) -> Int fails Refusal {
   @vats.size - 1
 }
 
-// Takes on a cloth, and returns its number.
-export fn Workshop.add_cloth(edit self, recipe: [Step]) -> Int fails Refusal {
+// Takes on a cloth, and returns its number. `grams` is its dry weight.
+export fn Workshop.add_cloth(edit self, recipe: [Step], grams: u32) -> Int fails Refusal {
   claim if fails { self == old self }
 
   claim if succeeds {
-    result == old @cloths.size and @cloths == old @cloths + [Cloth.new(recipe)]
+    result == old @cloths.size and @cloths == old @cloths + [Cloth.new(recipe, grams)]
   }
 
-  @cloths.push(Cloth.new(recipe))
+  for step in recipe {
+    :dip(dye) = step.action else continue
+    vat = @vats.get(dye) else fail :unknown_dye
+    if grams > vat.dye.strength { fail :too_heavy }
+  }
+
+  @cloths.push(Cloth.new(recipe, grams))
   @cloths.size - 1
 }
 
@@ -61,6 +79,37 @@ export fn Workshop.mix_bath(edit self, dye: Int, now: Moment) fails Refusal {
   @vats[dye].mix(now)
 }
 
+// Asks to put a cloth in the bath for its next step, and takes its weight off the bath's strength.
+// Call this before the cloth goes in, and `finish_step` when it comes out.
+export fn Workshop.immerse(edit self, cloth: Int, now: Moment) fails Refusal {
+  claim succeeds
+    == old (@cloths.get(cloth) is some(found)
+      and found.need() is :dip(dye)
+      and @vats[dye].bath is some(bath)
+      and now < bath.stale_at
+      and found.grams <= bath.strength_left)
+
+  claim if fails { self == old self }
+
+  claim if succeeds {
+    old @cloths[cloth].next_action() is some(:dip(dye))
+      and @vats[dye].has_admitted(old @vats[dye], old @cloths[cloth].grams, now)
+      and only_changed(@vats, old @vats, dye)
+  }
+
+  claim if succeeds {
+    @cloths[cloth].is_soaking
+      and @cloths[cloth].done == old @cloths[cloth].done
+      and @cloths[cloth].steps == old @cloths[cloth].steps
+      and only_changed(@cloths, old @cloths, cloth)
+  }
+
+  @check_cloth(cloth)
+  dye = @cloths[cloth].dye_wanted()
+  @vats[dye].admit(@cloths[cloth].grams, now)
+  @cloths[cloth].immerse()
+}
+
 // Reports that a step is finished. `step` is its position among the cloth's steps, so a report
 // that's sent twice is refused, and doesn't finish the following step as well.
 export fn Workshop.finish_step(edit self, cloth: Int, step: Int) fails Refusal {
@@ -73,11 +122,13 @@ export fn Workshop.finish_step(edit self, cloth: Int, step: Int) fails Refusal {
       and only_changed(@cloths, old @cloths, cloth)
   }
 
-  // A boil needs an approval, and no approval outlasts a dip or a boil.
+  // A boil needs an approval and a dip needs a bath, and no approval outlasts either.
   claim if succeeds {
     match @cloths[cloth].steps[step].action {
       :boil => old @cloths[cloth].is_approved and not @cloths[cloth].is_approved
-      :dip(_) => not @cloths[cloth].is_approved
+      :dip(_) => old @cloths[cloth].is_soaking
+        and not @cloths[cloth].is_soaking
+        and not @cloths[cloth].is_approved
       :wax | :dry => true
     }
   }
@@ -129,6 +180,10 @@ fn Workshop.check_cloth(self, cloth: Int) fails Refusal {
   claim succeeds == (0 <= cloth < @cloths.size)
 
   if not 0 <= cloth < @cloths.size { fail :unknown_cloth }
+}
+
+spec fn can_take(vats: [Vat], action: Action, grams: Int) -> Bool {
+  if action is :dip(dye) { 0 <= dye < vats.size and grams <= vats[dye].dye.strength } else { true }
 }
 
 spec fn only_changed<T: Exact>(after: [T], before: [T], changed: Int) -> Bool {

@@ -8,31 +8,43 @@ pub type Action = wax | dip(Int) | dry | boil
 // One step of a recipe, and about how long it takes.
 pub data Step { action: Action, takes: Duration }
 
-// What a cloth needs next.
-pub type Need = wax | dip(Int) | dry | judgment | boil | nothing
+// What a cloth needs next. One that needs to `soak` is in a bath now.
+pub type Need = wax | dip(Int) | soak | dry | judgment | boil | nothing
 
 pub type Cloth {
+  pub readonly grams: u32,
   pub readonly steps: List<Step>,
   // How many steps are finished, which is also the position of the next one.
   pub readonly done: Size = 0,
-  // The position of the latest dip, until wax or a boil follows it.
+  // Whether it's in a bath, for a dip that isn't finished yet.
+  pub readonly is_soaking: Bool = false,
+  // The position of the latest finished dip, until wax or a boil follows it.
   pub readonly last_dip: Size? = none,
   // Whether the dyer has approved the shade since the last dip or boil.
   pub readonly is_approved: Bool = false,
 }
   claim @done <= @steps.size
   claim if @last_dip is some(at) { at < @done and @steps[at].action is :dip(_) }
+  claim if @is_soaking {
+    @done < @steps.size
+      and @steps[@done].action is :dip(_)
+      and @last_dip is none
+      and not @is_approved
+  }
   // What has been done stays done.
   claim every method { (old @steps)[..old @done].is_prefix_of(@steps[..@done]) }
 
-pub fn Cloth.new(recipe: [Step]) -> Cloth fails Refusal {
+pub fn Cloth.new(recipe: [Step], grams: u32) -> Cloth fails Refusal {
   claim if succeeds {
-    result.steps == recipe and result.done == 0 and not result.is_approved
+    result.steps == recipe and result.grams == grams and result.done == 0
   }
 
+  claim if succeeds { not result.is_approved and not result.is_soaking }
+
+  if grams == 0 { fail :no_weight }
   if recipe.is_empty() { fail :empty_recipe }
   if recipe.any(step => step.takes < 0s) { fail :negative_time }
-  Cloth { steps: recipe }
+  Cloth { grams, steps: recipe }
 }
 
 pub fn Cloth.next_action(self) -> Action? { @steps.get(@done)?.action }
@@ -40,6 +52,7 @@ pub fn Cloth.next_action(self) -> Action? { @steps.get(@done)?.action }
 pub fn Cloth.need(self) -> Need {
   claim (result is :boil) == (@next_action() == :boil and @is_approved)
 
+  if @is_soaking { return :soak }
   if @awaits_judgment() { return :judgment }
   action = @next_action() else return :nothing
   match action {
@@ -61,8 +74,24 @@ fn Cloth.has_complete_shade(self) -> Bool {
   @next_action() != :dry and @next_action() != @steps[at].action
 }
 
+// Returns the dye that the cloth is ready to go into.
+pub fn Cloth.dye_wanted(self) -> Int fails Refusal {
+  match @need() {
+    :dip(dye) => dye
+    :judgment => fail :not_approved
+    :wax | :soak | :dry | :boil | :nothing => fail :out_of_order
+  }
+}
+
+// The shade begins to change here, so no earlier approval counts any more.
+pub fn Cloth.immerse(edit self) {
+  proved require @need() is :dip(_)
+
+  (@is_soaking, @last_dip, @is_approved) = (true, none, false)
+}
+
 pub fn Cloth.finish(edit self, step: Int) fails Refusal {
-  claim succeeds == old (step == @done and @need() is not :judgment | :nothing)
+  claim succeeds == old (step == @done and @need() is :wax | :soak | :dry | :boil)
   claim if succeeds { @done == step + 1 and @steps == old @steps } else { self == old self }
 
   if step != @done or @done == @steps.size { fail :out_of_order }
@@ -70,7 +99,8 @@ pub fn Cloth.finish(edit self, step: Int) fails Refusal {
 
   match @steps[@done].action {
     :wax => @last_dip = none
-    :dip(_) => (@last_dip, @is_approved) = (@done, false)
+    :dip(_) if not @is_soaking => fail :not_immersed
+    :dip(_) => (@is_soaking, @last_dip) = (false, @done)
     :dry => {}
     :boil => (@last_dip, @is_approved) = (none, false)
   }

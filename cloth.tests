@@ -2,6 +2,7 @@ import ./samples { boil, dry, indigo, soga, wax }
 
 // Meets the cloth's next need, with a dyer who approves of everything.
 fn Cloth.advance(edit self) {
+  if @need() is :dip(_) { @immerse() }
   if @need() is :judgment { @approve() } else { @finish(@done) }
 }
 
@@ -17,19 +18,19 @@ fn Cloth.work_through(edit self) -> List<Need> {
 }
 
 fn needs_of(recipe: [Step]) -> List<Need> {
-  var cloth = Cloth.new(recipe)
+  var cloth = Cloth.new(recipe, 300)
   cloth.work_through()
 }
 
 // Returns a cloth that has come as far as its first judgment.
 fn before_the_dyer(recipe: [Step]) -> Cloth {
-  var cloth = Cloth.new(recipe)
+  var cloth = Cloth.new(recipe, 300)
   while cloth.need() is not :judgment { cloth.advance() }
   cloth
 }
 
 test "a cloth follows its recipe" {
-  var cloth = Cloth.new([wax, indigo, dry, boil])
+  var cloth = Cloth.new([wax, indigo, dry, boil], 300)
   expect cloth.work_through() == [:wax, :dip(0), :dry, :judgment, :boil]
   expect cloth.finish(4) fails :out_of_order
 }
@@ -61,7 +62,7 @@ test "a boil is refused until the shade is approved" {
 }
 
 test "a shade can't be approved ahead of time" {
-  var cloth = Cloth.new([wax, indigo, dry, boil])
+  var cloth = Cloth.new([wax, indigo, dry, boil], 300)
   for _ in 0..3 {
     expect cloth.approve() fails :nothing_to_judge
     cloth.advance()
@@ -69,14 +70,15 @@ test "a shade can't be approved ahead of time" {
 }
 
 test "a step can't be skipped or reported twice" {
-  var cloth = Cloth.new([wax, wax, dry])
+  var cloth = Cloth.new([wax, wax, dry], 300)
   cloth.finish(0)
   expect cloth.finish(each(-1, 0, 2, 3)) fails :out_of_order
   expect cloth.done == 1
 }
 
-expect Cloth.new([]) fails :empty_recipe
-expect Cloth.new([wax, Step { action: :dry, takes: -1us }]) fails :negative_time
+expect Cloth.new([wax], 0) fails :no_weight
+expect Cloth.new([], 300) fails :empty_recipe
+expect Cloth.new([wax, Step { action: :dry, takes: -1us }], 300) fails :negative_time
 
 test "further dips repeat the last dip and its drying, and are then judged" {
   var cloth = before_the_dyer([wax, indigo, dry, boil])
@@ -115,4 +117,23 @@ test "a cloth that's undyed, or has been waxed since its dip, can't be deepened"
   var waxed = before_the_dyer([indigo, dry, wax, boil])
   for _ in 0..2 { waxed.advance() }
   expect waxed.add_dips(1) fails :nothing_to_judge
+}
+
+test "a dip is finished only after the cloth has gone in, and it goes in once" {
+  var cloth = Cloth.new([soga], 300)
+  expect cloth.finish(0) fails :not_immersed
+  expect cloth.dye_wanted() == 1
+  cloth.immerse()
+  expect cloth.need() == :soak
+  expect cloth.dye_wanted() fails :out_of_order
+  cloth.finish(0)
+}
+
+test "a cloth can't go into its next color unjudged, or go back to the last one once it's in" {
+  var cloth = before_the_dyer([indigo, soga])
+  expect cloth.dye_wanted() fails :not_approved
+  cloth.approve()
+  cloth.immerse()
+  expect cloth.add_dips(1) fails :nothing_to_judge
+  expect cloth.approve() fails :nothing_to_judge
 }

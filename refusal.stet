@@ -11,6 +11,9 @@ pub table Refusal  | sentence: Str {
   unusable_dye     | "a dye needs some strength, some time to stay fresh, and a batch that fits in a bath"
   no_fresh_bath    | "there's no fresh bath of that dye"
   bath_too_weak    | "the bath hasn't enough strength left for the cloth"
+  no_weight        | "a cloth has to weigh something"
+  too_heavy        | "the cloth is more than even a new bath can dye"
+  not_immersed     | "the cloth hasn't been put in a bath"
 }
 
 Refusal is Shown {

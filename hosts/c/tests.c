@@ -18,6 +18,12 @@
 
 static const batik_Step wax = {.action = {.kind = batik_Action_wax}, .takes = MINUTES(120)};
 static const batik_Step dry = {.action = {.kind = batik_Action_dry}, .takes = MINUTES(60)};
+static const batik_Step boil = {.action = {.kind = batik_Action_boil}, .takes = MINUTES(30)};
+static const batik_Dye indigo = {.strength = 1000, .worth_mixing = 600, .stays_fresh = MINUTES(240)};
+
+static batik_Step dip(int64_t dye) {
+  return (batik_Step){.action = {.kind = batik_Action_dip, .dip = dye}, .takes = MINUTES(15)};
+}
 
 static void fail(int line, const char *condition) {
   fprintf(stderr, "tests.c:%d: expected %s\n", line, condition);
@@ -33,7 +39,7 @@ static void test_steps_keep_their_order(void) {
   batik_Workshop shop;
   batik_Workshop_new(&shop);
   batik_Step steps[] = {wax, dry};
-  int64_t cloth = number(batik_Workshop_add_cloth(&shop, RECIPE(steps)));
+  int64_t cloth = number(batik_Workshop_add_cloth(&shop, RECIPE(steps), 300));
   memset(steps, 0, sizeof steps);  // The library has its own copy.
 
   REFUSED(batik_Workshop_finish_step(&shop, cloth, 1), out_of_order);
@@ -49,6 +55,28 @@ static void test_steps_keep_their_order(void) {
   batik_drop_Workshop(&shop);
 }
 
+static void test_a_pale_cloth_is_dipped_again_before_its_boil(void) {
+  batik_Workshop shop;
+  batik_Workshop_new(&shop);
+  int64_t dye = number(batik_Workshop_add_dye(&shop, &indigo));
+  batik_Step steps[] = {dip(dye), boil};
+  int64_t cloth = number(batik_Workshop_add_cloth(&shop, RECIPE(steps), 600));
+
+  ACCEPTED(batik_Workshop_mix_bath(&shop, dye, MINUTES(0)));
+  ACCEPTED(batik_Workshop_immerse(&shop, cloth, MINUTES(0)));
+  ACCEPTED(batik_Workshop_finish_step(&shop, cloth, 0));
+  REFUSED(batik_Workshop_finish_step(&shop, cloth, 1), not_approved);
+
+  ACCEPTED(batik_Workshop_add_dips(&shop, cloth, 1));
+  REFUSED(batik_Workshop_immerse(&shop, cloth, MINUTES(20)), bath_too_weak);
+  ACCEPTED(batik_Workshop_mix_bath(&shop, dye, MINUTES(20)));
+  ACCEPTED(batik_Workshop_immerse(&shop, cloth, MINUTES(20)));
+  ACCEPTED(batik_Workshop_finish_step(&shop, cloth, 1));
+  ACCEPTED(batik_Workshop_approve_shade(&shop, cloth));
+  ACCEPTED(batik_Workshop_finish_step(&shop, cloth, 2));
+  batik_drop_Workshop(&shop);
+}
+
 static void test_a_refusal_has_a_message(void) {
   const char *expected = "the recipe has no steps";
   batik_Str message = batik_message(batik_Refusal_empty_recipe);
@@ -57,6 +85,7 @@ static void test_a_refusal_has_a_message(void) {
 
 int main(void) {
   test_steps_keep_their_order();
+  test_a_pale_cloth_is_dipped_again_before_its_boil();
   test_a_refusal_has_a_message();
   puts("The C tests passed.");
 }
