@@ -23,3 +23,5 @@
 - Each dye has one bath at a time. Mixing is accepted even if no list called for it, and what was left of the old bath is lost.
 - A bath only has to be fresh when a cloth goes in. The dip may end after the bath has gone stale or been replaced.
 - A cloth is refused if it weighs nothing, or more than a new bath of one of its dyes can take, since it would wait forever.
+- A finished drying is accepted while it rains, since the cloth may have dried under a roof.
+- Cloths with the same latest starting time are listed in the order they were added.

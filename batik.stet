@@ -5,12 +5,14 @@
 must not panic
 
 import ./cloth { Action, Cloth, Need, Step }
+import ./jobs { by_urgency }
+import ./lists { WorkLists }
 import ./refusal { Refusal }
 import ./vat { Bath, Dye, Vat }
 
 // All that's known about the workshop. Cloths and dyes are each numbered from 0, in the order
 // they're added.
-pub type Workshop { cloths: List<Cloth> = [], vats: List<Vat> = [] }
+pub type Workshop { cloths: List<Cloth> = [], vats: List<Vat> = [], is_raining: Bool = false }
   // No cloth is taken on that could never be dipped.
   claim every cloth in @cloths {
     every step in cloth.steps { can_take(@vats, step.action, cloth.grams) }
@@ -46,12 +48,14 @@ export fn Workshop.add_dye(edit self, dye: Dye) -> Int fails Refusal {
   @vats.size - 1
 }
 
-// Takes on a cloth, and returns its number. `grams` is its dry weight.
-export fn Workshop.add_cloth(edit self, recipe: [Step], grams: u32) -> Int fails Refusal {
+// Takes on a cloth, and returns its number. `grams` is its dry weight, and `due` is when it should
+// be finished.
+export fn Workshop.add_cloth(edit self, recipe: [Step], grams: u32, due: Moment) -> Int
+    fails Refusal {
   claim if fails { self == old self }
 
   claim if succeeds {
-    result == old @cloths.size and @cloths == old @cloths + [Cloth.new(recipe, grams)]
+    result == old @cloths.size and @cloths == old @cloths + [Cloth.new(recipe, grams, due)]
   }
 
   for step in recipe {
@@ -60,7 +64,7 @@ export fn Workshop.add_cloth(edit self, recipe: [Step], grams: u32) -> Int fails
     if grams > vat.dye.strength { fail :too_heavy }
   }
 
-  @cloths.push(Cloth.new(recipe, grams))
+  @cloths.push(Cloth.new(recipe, grams, due))
   @cloths.size - 1
 }
 
@@ -162,6 +166,20 @@ export fn Workshop.add_dips(edit self, cloth: Int, count: u8) fails Refusal {
 
   @check_cloth(cloth)
   @cloths[cloth].add_dips(count)
+}
+
+// Reports that rain has begun or ended. Nothing is listed for drying while it rains.
+export fn Workshop.set_raining(edit self, is_raining: Bool) {
+  claim self == Workshop { ..old self, is_raining }
+
+  @is_raining = is_raining
+}
+
+// Returns what to do next. Asking changes nothing.
+export fn Workshop.work_lists(self) -> WorkLists {
+  claim every job in result.boil { @cloths[job.cloth].is_approved }
+
+  WorkLists.new(by_urgency(@cloths), @is_raining)
 }
 
 // Returns a copy of a cloth's steps, and where it is in them.

@@ -1,10 +1,11 @@
-import ./samples { at, boil, dry, indigo, indigo_dye, soga, soga_dye, wax }
+import ./jobs { Job }
+import ./samples { at, boil, dry, indigo, indigo_dye, next_week, soga, soga_dye, wax }
 
 test "each cloth has its own number and its own progress" {
   var shop = Workshop.new()
-  expect shop.add_cloth([wax, dry], 300) == 0
-  expect shop.add_cloth([], 300) fails :empty_recipe
-  expect shop.add_cloth([wax], 300) == 1
+  expect shop.add_cloth([wax, dry], 300, next_week) == 0
+  expect shop.add_cloth([], 300, next_week) fails :empty_recipe
+  expect shop.add_cloth([wax], 300, next_week) == 1
   shop.finish_step(0, 0)
   expect shop.progress(0) == Progress { steps: [wax, dry], done: 1, need: :dry }
   expect shop.progress(1) == Progress { steps: [wax], done: 0, need: :wax }
@@ -12,7 +13,7 @@ test "each cloth has its own number and its own progress" {
 
 test "a number that isn't a cloth's is refused" {
   var shop = Workshop.new()
-  _ = shop.add_cloth([wax], 300)
+  _ = shop.add_cloth([wax], 300, next_week)
   stranger = each(-1, 1, Int.max_value())
   expect shop.finish_step(stranger, 0) fails :unknown_cloth
   expect shop.approve_shade(stranger) fails :unknown_cloth
@@ -23,7 +24,7 @@ test "a number that isn't a cloth's is refused" {
 
 test "an approval is for one cloth" {
   var shop = Workshop.new()
-  for _ in 0..2 { _ = shop.add_cloth([boil], 300) }
+  for _ in 0..2 { _ = shop.add_cloth([boil], 300, next_week) }
   shop.approve_shade(1)
   expect shop.finish_step(0, 0) fails :not_approved
   shop.finish_step(1, 0)
@@ -46,15 +47,15 @@ test "each dye has a bath of its own" {
 test "a cloth that could never be dipped isn't taken on" {
   var shop = Workshop.new()
   _ = shop.add_dye(indigo_dye)
-  expect shop.add_cloth([indigo, soga], 300) fails :unknown_dye
-  expect shop.add_cloth([wax, indigo], 1001) fails :too_heavy
-  expect shop.add_cloth([wax, indigo], 1000) == 0
+  expect shop.add_cloth([indigo, soga], 300, next_week) fails :unknown_dye
+  expect shop.add_cloth([wax, indigo], 1001, next_week) fails :too_heavy
+  expect shop.add_cloth([wax, indigo], 1000, next_week) == 0
 }
 
 test "a cloth uses up strength as it goes in, and again for each further dip" {
   var shop = Workshop.new()
   _ = shop.add_dye(indigo_dye)
-  for grams in [u32(400), 700] { _ = shop.add_cloth([indigo], grams) }
+  for grams in [u32(400), 700] { _ = shop.add_cloth([indigo], grams, next_week) }
   expect shop.immerse(0, at(0h)) fails :no_fresh_bath
 
   shop.mix_bath(0, at(0h))
@@ -71,10 +72,54 @@ test "a cloth uses up strength as it goes in, and again for each further dip" {
 test "a dip that began in a fresh bath can be finished after the bath is replaced" {
   var shop = Workshop.new()
   _ = shop.add_dye(indigo_dye)
-  _ = shop.add_cloth([indigo], 400)
+  _ = shop.add_cloth([indigo], 400, next_week)
   shop.mix_bath(0, at(0h))
   shop.immerse(0, at(4h - 1s))
   shop.mix_bath(0, at(4h))
   shop.finish_step(0, 0)
   expect shop.fresh_bath(0, at(4h))?.strength_left == 1000
+}
+
+fn numbers(jobs: [Job]) -> List<Int> { jobs.map(job => job.cloth) }
+
+test "a cloth is listed under its next step until it's finished" {
+  var shop = Workshop.new()
+  _ = shop.add_cloth([wax, boil], 300, at(10h))
+  expect shop.work_lists().wax
+    == [Job { cloth: 0, step: 0, need: :wax, grams: 300, latest_start: at(7h + 30m) }]
+
+  shop.finish_step(0, 0)
+  expect numbers(shop.work_lists().judge) == [0] and shop.work_lists().boil.is_empty()
+  shop.approve_shade(0)
+  expect numbers(shop.work_lists().boil) == [0] and shop.work_lists().judge.is_empty()
+  shop.finish_step(0, 1)
+  expect shop.work_lists() == Workshop.new().work_lists()
+}
+
+test "the earliest latest start comes first, and a tie goes to the older cloth" {
+  var shop = Workshop.new()
+  _ = shop.add_cloth([wax], 300, at(9h))
+  _ = shop.add_cloth([wax, wax], 300, at(10h))
+  _ = shop.add_cloth([wax], 300, at(9h))
+  expect numbers(shop.work_lists().wax) == [1, 0, 2]
+}
+
+test "rain holds up drying, even for a late cloth, and nothing else" {
+  var shop = Workshop.new()
+  _ = shop.add_cloth([dry], 300, at(0h))
+  _ = shop.add_cloth([wax], 300, at(0h))
+  sunny = shop.work_lists()
+  expect numbers(sunny.dry) == [0]
+
+  shop.set_raining(true)
+  expect shop.work_lists() == WorkLists { ..sunny, dry: [], waiting_for_sun: sunny.dry }
+  shop.set_raining(false)
+  expect shop.work_lists() == sunny
+}
+
+test "a cloth that dried under a roof can be reported in the rain" {
+  var shop = Workshop.new()
+  _ = shop.add_cloth([dry], 300, next_week)
+  shop.set_raining(true)
+  shop.finish_step(0, 0)
 }

@@ -13,6 +13,7 @@ pub type Need = wax | dip(Int) | soak | dry | judgment | boil | nothing
 
 pub type Cloth {
   pub readonly grams: u32,
+  pub readonly due: Moment,
   pub readonly steps: List<Step>,
   // How many steps are finished, which is also the position of the next one.
   pub readonly done: Size = 0,
@@ -34,9 +35,9 @@ pub type Cloth {
   // What has been done stays done.
   claim every method { (old @steps)[..old @done].is_prefix_of(@steps[..@done]) }
 
-pub fn Cloth.new(recipe: [Step], grams: u32) -> Cloth fails Refusal {
+pub fn Cloth.new(recipe: [Step], grams: u32, due: Moment) -> Cloth fails Refusal {
   claim if succeeds {
-    result.steps == recipe and result.grams == grams and result.done == 0
+    result.steps == recipe and result.grams == grams and result.due == due and result.done == 0
   }
 
   claim if succeeds { not result.is_approved and not result.is_soaking }
@@ -44,7 +45,7 @@ pub fn Cloth.new(recipe: [Step], grams: u32) -> Cloth fails Refusal {
   if grams == 0 { fail :no_weight }
   if recipe.is_empty() { fail :empty_recipe }
   if recipe.any(step => step.takes < 0s) { fail :negative_time }
-  Cloth { grams, steps: recipe }
+  Cloth { grams, due, steps: recipe }
 }
 
 pub fn Cloth.next_action(self) -> Action? { @steps.get(@done)?.action }
@@ -72,6 +73,13 @@ fn Cloth.awaits_judgment(self) -> Bool {
 fn Cloth.has_complete_shade(self) -> Bool {
   at = @last_dip else return false
   @next_action() != :dry and @next_action() != @steps[at].action
+}
+
+// Returns when the next step has to begin, if the rest follow without a break.
+pub fn Cloth.latest_start(self) -> Moment {
+  var start = @due
+  for step in @steps[@done..] { start -= step.takes }
+  start
 }
 
 // Returns the dye that the cloth is ready to go into.

@@ -1,4 +1,4 @@
-import ./samples { boil, dry, indigo, soga, wax }
+import ./samples { boil, dry, indigo, next_week, soga, wax }
 
 // Meets the cloth's next need, with a dyer who approves of everything.
 fn Cloth.advance(edit self) {
@@ -18,19 +18,19 @@ fn Cloth.work_through(edit self) -> List<Need> {
 }
 
 fn needs_of(recipe: [Step]) -> List<Need> {
-  var cloth = Cloth.new(recipe, 300)
+  var cloth = Cloth.new(recipe, 300, next_week)
   cloth.work_through()
 }
 
 // Returns a cloth that has come as far as its first judgment.
 fn before_the_dyer(recipe: [Step]) -> Cloth {
-  var cloth = Cloth.new(recipe, 300)
+  var cloth = Cloth.new(recipe, 300, next_week)
   while cloth.need() is not :judgment { cloth.advance() }
   cloth
 }
 
 test "a cloth follows its recipe" {
-  var cloth = Cloth.new([wax, indigo, dry, boil], 300)
+  var cloth = Cloth.new([wax, indigo, dry, boil], 300, next_week)
   expect cloth.work_through() == [:wax, :dip(0), :dry, :judgment, :boil]
   expect cloth.finish(4) fails :out_of_order
 }
@@ -62,7 +62,7 @@ test "a boil is refused until the shade is approved" {
 }
 
 test "a shade can't be approved ahead of time" {
-  var cloth = Cloth.new([wax, indigo, dry, boil], 300)
+  var cloth = Cloth.new([wax, indigo, dry, boil], 300, next_week)
   for _ in 0..3 {
     expect cloth.approve() fails :nothing_to_judge
     cloth.advance()
@@ -70,15 +70,15 @@ test "a shade can't be approved ahead of time" {
 }
 
 test "a step can't be skipped or reported twice" {
-  var cloth = Cloth.new([wax, wax, dry], 300)
+  var cloth = Cloth.new([wax, wax, dry], 300, next_week)
   cloth.finish(0)
   expect cloth.finish(each(-1, 0, 2, 3)) fails :out_of_order
   expect cloth.done == 1
 }
 
-expect Cloth.new([wax], 0) fails :no_weight
-expect Cloth.new([], 300) fails :empty_recipe
-expect Cloth.new([wax, Step { action: :dry, takes: -1us }], 300) fails :negative_time
+expect Cloth.new([wax], 0, next_week) fails :no_weight
+expect Cloth.new([], 300, next_week) fails :empty_recipe
+expect Cloth.new([wax, Step { action: :dry, takes: -1us }], 300, next_week) fails :negative_time
 
 test "further dips repeat the last dip and its drying, and are then judged" {
   var cloth = before_the_dyer([wax, indigo, dry, boil])
@@ -120,7 +120,7 @@ test "a cloth that's undyed, or has been waxed since its dip, can't be deepened"
 }
 
 test "a dip is finished only after the cloth has gone in, and it goes in once" {
-  var cloth = Cloth.new([soga], 300)
+  var cloth = Cloth.new([soga], 300, next_week)
   expect cloth.finish(0) fails :not_immersed
   expect cloth.dye_wanted() == 1
   cloth.immerse()
@@ -136,4 +136,19 @@ test "a cloth can't go into its next color unjudged, or go back to the last one 
   cloth.immerse()
   expect cloth.add_dips(1) fails :nothing_to_judge
   expect cloth.approve() fails :nothing_to_judge
+}
+
+test "the latest start leaves time for the steps that remain, including further dips" {
+  var cloth = Cloth.new([wax, indigo, dry, boil], 300, next_week)
+  expect next_week - cloth.latest_start() == 2h + 15m + 1h + 30m
+  for _ in 0..3 { cloth.advance() }
+  expect next_week - cloth.latest_start() == 30m
+  cloth.add_dips(2)
+  expect next_week - cloth.latest_start() == (15m + 1h) * 2 + 30m
+}
+
+test "a recipe that's longer than the calendar is late, and doesn't wrap around" {
+  endless = Step { action: :dry, takes: Duration.from_ms(Int.max_value()) }
+  cloth = Cloth.new(List.filled(20, endless), 300, next_week)
+  expect cloth.latest_start() < Moment.epoch()
 }

@@ -13,3 +13,5 @@ pub const indigo_dye = Dye { strength: 1000, worth_mixing: 600, stays_fresh: 4h 
 pub const soga_dye = Dye { strength: 800, worth_mixing: 500, stays_fresh: 6h }
 
 pub fn at(since_opening: Duration) -> Moment { Moment.epoch() + since_opening }
+
+pub const next_week = at(168h)

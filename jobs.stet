@@ -1,0 +1,45 @@
+// The next piece of work on each cloth.
+
+import ./cloth { Cloth, Need }
+
+pub data Job {
+  cloth: Int,
+  // The position of the cloth's next step, which is what `finish_step` takes.
+  step: Int,
+  need: Need,
+  grams: u32,
+  // When the step has to begin, for the cloth to be finished by the time that it's due.
+  latest_start: Moment,
+}
+
+pub fn job_for(number: Int, cloth: Cloth) -> Job {
+  Job {
+    cloth: number,
+    step: cloth.done,
+    need: cloth.need(),
+    grams: cloth.grams,
+    latest_start: cloth.latest_start(),
+  }
+}
+
+// Returns a job for each unfinished cloth, with the most urgent first. Ties go to the cloth that
+// was added first.
+pub fn by_urgency(cloths: [Cloth]) -> List<Job> {
+  claim every job in result {
+    0 <= job.cloth < cloths.size and job == job_for(job.cloth, cloths[job.cloth])
+  }
+
+  claim every number, cloth in cloths {
+    result.count_of(job_for(number, cloth)) == if cloth.need() is :nothing { 0 } else { 1 }
+  }
+
+  var jobs = List<Job>()
+  for number, cloth in cloths {
+    if cloth.need() is not :nothing { jobs.push(job_for(number, cloth)) }
+  }
+
+  jobs.sort_by(job => job.latest_start)
+  jobs
+}
+
+pub fn needing(jobs: [Job], need: Need) -> List<Job> { jobs.filter(job => job.need == need) }
