@@ -25,3 +25,7 @@
 - A cloth is refused if it weighs nothing, or more than a new bath of one of its dyes can take, since it would wait forever.
 - A finished drying is accepted while it rains, since the cloth may have dried under a roof.
 - Cloths with the same latest starting time are listed in the order they were added.
+- A bath that's fresh takes any ready cloth that fits, however little. A new one is called for only if the cloth that's left over justifies it.
+- It's the weight that's ready that justifies a bath, and not the weight that fits in it. So two cloths that are too heavy to share a bath can bring on one that's lighter than `worth_mixing`.
+- A bath is filled in order of urgency. A lighter cloth goes ahead only where a heavier one wouldn't fit.
+- The lists are advice on batching: any ready cloth may go into a fresh bath that has the strength for it.

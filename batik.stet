@@ -4,18 +4,20 @@
 // A panic would abort the shop's program.
 must not panic
 
-import ./cloth { Action, Cloth, Need, Step }
+import ./cloth { Cloth, Need, Step }
 import ./jobs { by_urgency }
 import ./lists { WorkLists }
 import ./refusal { Refusal }
-import ./vat { Bath, Dye, Vat }
+import ./vat { Bath, Dye, Vat, can_take }
 
 // All that's known about the workshop. Cloths and dyes are each numbered from 0, in the order
 // they're added.
 pub type Workshop { cloths: List<Cloth> = [], vats: List<Vat> = [], is_raining: Bool = false }
   // No cloth is taken on that could never be dipped.
   claim every cloth in @cloths {
-    every step in cloth.steps { can_take(@vats, step.action, cloth.grams) }
+    every step in cloth.steps {
+      if step.action is :dip(dye) { can_take(@vats, dye, cloth.grams) }
+    }
   }
   // A cloth only gets into a bath by `immerse`, which charges the bath for it.
   claim every method except [immerse] {
@@ -176,10 +178,10 @@ export fn Workshop.set_raining(edit self, is_raining: Bool) {
 }
 
 // Returns what to do next. Asking changes nothing.
-export fn Workshop.work_lists(self) -> WorkLists {
+export fn Workshop.work_lists(self, now: Moment) -> WorkLists {
   claim every job in result.boil { @cloths[job.cloth].is_approved }
 
-  WorkLists.new(by_urgency(@cloths), @is_raining)
+  WorkLists.new(by_urgency(@cloths), @vats, @is_raining, now)
 }
 
 // Returns a copy of a cloth's steps, and where it is in them.
@@ -198,10 +200,6 @@ fn Workshop.check_cloth(self, cloth: Int) fails Refusal {
   claim succeeds == (0 <= cloth < @cloths.size)
 
   if not 0 <= cloth < @cloths.size { fail :unknown_cloth }
-}
-
-spec fn can_take(vats: [Vat], action: Action, grams: Int) -> Bool {
-  if action is :dip(dye) { 0 <= dye < vats.size and grams <= vats[dye].dye.strength } else { true }
 }
 
 spec fn only_changed<T: Exact>(after: [T], before: [T], changed: Int) -> Bool {

@@ -85,15 +85,15 @@ fn numbers(jobs: [Job]) -> List<Int> { jobs.map(job => job.cloth) }
 test "a cloth is listed under its next step until it's finished" {
   var shop = Workshop.new()
   _ = shop.add_cloth([wax, boil], 300, at(10h))
-  expect shop.work_lists().wax
+  expect shop.work_lists(at(0h)).wax
     == [Job { cloth: 0, step: 0, need: :wax, grams: 300, latest_start: at(7h + 30m) }]
 
   shop.finish_step(0, 0)
-  expect numbers(shop.work_lists().judge) == [0] and shop.work_lists().boil.is_empty()
+  expect numbers(shop.work_lists(at(0h)).judge) == [0] and shop.work_lists(at(0h)).boil.is_empty()
   shop.approve_shade(0)
-  expect numbers(shop.work_lists().boil) == [0] and shop.work_lists().judge.is_empty()
+  expect numbers(shop.work_lists(at(0h)).boil) == [0] and shop.work_lists(at(0h)).judge.is_empty()
   shop.finish_step(0, 1)
-  expect shop.work_lists() == Workshop.new().work_lists()
+  expect shop.work_lists(at(0h)) == Workshop.new().work_lists(at(0h))
 }
 
 test "the earliest latest start comes first, and a tie goes to the older cloth" {
@@ -101,20 +101,20 @@ test "the earliest latest start comes first, and a tie goes to the older cloth" 
   _ = shop.add_cloth([wax], 300, at(9h))
   _ = shop.add_cloth([wax, wax], 300, at(10h))
   _ = shop.add_cloth([wax], 300, at(9h))
-  expect numbers(shop.work_lists().wax) == [1, 0, 2]
+  expect numbers(shop.work_lists(at(0h)).wax) == [1, 0, 2]
 }
 
 test "rain holds up drying, even for a late cloth, and nothing else" {
   var shop = Workshop.new()
   _ = shop.add_cloth([dry], 300, at(0h))
   _ = shop.add_cloth([wax], 300, at(0h))
-  sunny = shop.work_lists()
+  sunny = shop.work_lists(at(0h))
   expect numbers(sunny.dry) == [0]
 
   shop.set_raining(true)
-  expect shop.work_lists() == WorkLists { ..sunny, dry: [], waiting_for_sun: sunny.dry }
+  expect shop.work_lists(at(0h)) == WorkLists { ..sunny, dry: [], waiting_for_sun: sunny.dry }
   shop.set_raining(false)
-  expect shop.work_lists() == sunny
+  expect shop.work_lists(at(0h)) == sunny
 }
 
 test "a cloth that dried under a roof can be reported in the rain" {
@@ -122,4 +122,14 @@ test "a cloth that dried under a roof can be reported in the rain" {
   _ = shop.add_cloth([dry], 300, next_week)
   shop.set_raining(true)
   shop.finish_step(0, 0)
+}
+
+test "cloths share a bath only with those that need the same dye now" {
+  var shop = Workshop.new()
+  for dye in [indigo_dye, soga_dye] { _ = shop.add_dye(dye) }
+  for first in [indigo, soga, wax, indigo] { _ = shop.add_cloth([first, soga], 300, next_week) }
+
+  dips = shop.work_lists(at(0h)).dips
+  expect dips[0].new_baths.map(batch => numbers(batch)) == [[0, 3]]
+  expect dips[1].new_baths.is_empty() and numbers(dips[1].waiting) == [1]
 }

@@ -1,11 +1,14 @@
 // Sorts the jobs into work lists.
 
+import ./batching { Dips, gather }
 import ./jobs { Job, needing }
+import ./vat { Vat, can_take }
 
 // Each unfinished cloth is on exactly one list, and each list has the most urgent cloth first.
 pub data WorkLists {
   wax: List<Job>,
-  dip: List<Job>,
+  // One entry for each dye, at the position of its number.
+  dips: List<Dips>,
   // These are in a bath. Finish the step when one is lifted out.
   soak: List<Job>,
   dry: List<Job>,
@@ -16,11 +19,15 @@ pub data WorkLists {
   waiting_for_sun: List<Job>,
 }
 
-pub fn WorkLists.new(jobs: [Job], is_raining: Bool) -> WorkLists {
+pub fn WorkLists.new(jobs: [Job], vats: [Vat], is_raining: Bool, now: Moment) -> WorkLists {
+  proved require every job in jobs {
+    if job.need is :dip(dye) { can_take(vats, dye, job.grams) }
+  }
+
   wet = needing(jobs, :dry)
   WorkLists {
     wax: needing(jobs, :wax),
-    dip: jobs.filter(job => job.need is :dip(_)),
+    dips: List.filled_by(vats.size, dye => gather(needing(jobs, :dip(dye)), vats[dye], now)),
     soak: needing(jobs, :soak),
     dry: if is_raining { [] } else { wet },
     judge: needing(jobs, :judgment),

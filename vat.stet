@@ -59,3 +59,8 @@ pub spec fn Vat.has_admitted(self, before: Vat, grams: Int, now: Moment) -> Bool
     and bath.strength_left + grams == was.strength_left
     and @dye == before.dye
 }
+
+// Whether there's such a dye, and a new bath of it could take the cloth.
+pub spec fn can_take(vats: [Vat], dye: Int, grams: Int) -> Bool {
+  0 <= dye < vats.size and grams <= vats[dye].dye.strength
+}

@@ -1,0 +1,71 @@
+import ./samples { at, indigo_dye, next_week }
+
+// A bath of indigo takes 1000 g, is worth mixing for 600 g, and stays fresh for 4 hours.
+
+fn job(grams: u32, latest_start: Moment = next_week) -> Job {
+  Job { cloth: 0, step: 0, need: :dip(0), grams, latest_start }
+}
+
+fn empty_vat() -> Vat { Vat.new(indigo_dye) }
+
+fn vat_with(strength_left: u32) -> Vat {
+  var vat = empty_vat()
+  vat.mix(at(0h))
+  vat.admit(1000 - strength_left, at(0h))
+  vat
+}
+
+// Writes a plan by weights, as "fresh bath | new baths | waiting".
+fn outline(ready: [Job], vat: Vat, now: Moment = at(1h)) -> Text {
+  dips = gather(ready, vat, now)
+  new_baths = dips.new_baths.map(batch => weights(batch)).join(", ")
+  "{weights(dips.into_fresh_bath)} | {new_baths} | {weights(dips.waiting)}"
+}
+
+fn weights(jobs: [Job]) -> Text { jobs.map(each => "{each.grams}").join(" ") }
+
+test "a bath is mixed once enough cloth is ready" {
+  expect outline([job(300), job(299)], empty_vat()) == " |  | 300 299"
+  expect outline([job(300), job(300)], empty_vat()) == " | 300 300 | "
+}
+
+test "a cloth at its latest start gets a bath, and the others go in with it" {
+  ready = [job(100, at(1h)), job(200)]
+  expect outline(ready, empty_vat(), at(1h - 1us)) == " |  | 100 200"
+  expect outline(ready, empty_vat(), at(1h)) == " | 100 200 | "
+}
+
+test "a fresh bath takes even one small cloth, and a stale one takes none" {
+  expect outline([job(50)], vat_with(400), at(4h - 1us)) == "50 |  | "
+  expect outline([job(50)], vat_with(400), at(4h)) == " |  | 50"
+}
+
+test "a light cloth uses the strength that's too little for a heavy one" {
+  expect outline([job(500), job(300), job(100), job(1)], vat_with(400)) == "300 100 |  | 500 1"
+}
+
+test "a late cloth that's too heavy for the fresh bath gets a new one" {
+  expect outline([job(500, at(0h)), job(300)], vat_with(400)) == "300 | 500 | "
+}
+
+test "what doesn't fit in one bath has to justify the next" {
+  expect outline(List.filled(3, job(400)), empty_vat()) == " | 400 400 | 400"
+  expect outline(List.filled(4, job(400)), empty_vat()) == " | 400 400, 400 400 | "
+  expect outline(List.filled(3, job(400, at(0h))), empty_vat()) == " | 400 400, 400 | "
+}
+
+test "cloths that can't share a bath don't wait for it to be fuller" {
+  expect outline([job(550), job(551)], empty_vat()) == " | 550 | 551"
+}
+
+test "a dye that's always worth mixing still isn't mixed for nothing" {
+  vat = Vat.new(Dye { ..indigo_dye, worth_mixing: 0 })
+  expect outline([], vat) == " |  | "
+  expect outline([job(1)], vat) == " | 1 | "
+}
+
+test "the heaviest cloths don't overflow a total" {
+  most = u32.max_value()
+  vat = Vat.new(Dye { ..indigo_dye, strength: most, worth_mixing: most })
+  expect outline([job(most - 1), job(most), job(1)], vat) == " | {most - 1} 1, {most} | "
+}
