@@ -14,16 +14,89 @@ pub data Dips {
   waiting: List<Job>,
 }
 
+pub spec fn Dips.all_jobs(self) -> [Job] { @into_fresh_bath + joined(@new_baths) + @waiting }
+
+pub spec fn Dips.overloads_no_bath(self, vat: Vat, now: Moment) -> Bool {
+  fresh_bath_holds = if vat.bath is some(bath) and now < bath.stale_at {
+    weight(@into_fresh_bath) <= bath.strength_left
+  } else {
+    @into_fresh_bath.is_empty()
+  }
+
+  fresh_bath_holds and every batch in @new_baths { weight(batch) <= vat.dye.strength }
+}
+
+// No waiting cloth has reached its latest start, and together they're too little for a bath.
+pub spec fn Dips.keeps_nobody_waiting(self, vat: Vat, now: Moment) -> Bool {
+  not calls_for_a_bath(@waiting, vat.dye, now)
+}
+
+// Only a cloth that the fresh bath has no strength for is left out of it. Each new bath has cloth
+// in it, and is called for by the cloth that the earlier baths don't take.
+pub spec fn Dips.wastes_no_dye(self, vat: Vat, now: Moment) -> Bool {
+  fresh_bath_is_full = if vat.bath is some(bath) and now < bath.stale_at {
+    every job in joined(@new_baths) + @waiting {
+      weight(@into_fresh_bath) + job.grams > bath.strength_left
+    }
+  } else {
+    true
+  }
+
+  fresh_bath_is_full and are_called_for(@new_baths, demand_of(@waiting, now), vat.dye, now)
+}
+
+// `later` stands for the cloth that's in none of `batches`.
+spec fn are_called_for(batches: [List<Job>], later: Demand, dye: Dye, now: Moment) -> Bool {
+  last = batches.last() else return true
+  demand = Demand {
+    grams: weight(last) + later.grams,
+    is_late: has_late(last, now) or later.is_late,
+  }
+
+  not last.is_empty()
+    and (demand.is_late or demand.grams >= dye.worth_mixing)
+    and are_called_for(batches[..batches.size - 1], demand, dye, now)
+}
+
+spec data Demand { grams: Int, is_late: Bool }
+
+spec fn demand_of(jobs: [Job], now: Moment) -> Demand {
+  Demand { grams: weight(jobs), is_late: has_late(jobs, now) }
+}
+
+spec fn calls_for_a_bath(jobs: [Job], dye: Dye, now: Moment) -> Bool {
+  has_late(jobs, now) or (jobs.size > 0 and weight(jobs) >= dye.worth_mixing)
+}
+
+spec fn has_late(jobs: [Job], now: Moment) -> Bool {
+  any job in jobs { job.latest_start <= now }
+}
+
+spec fn weight(jobs: [Job]) -> Int { jobs.sum(job => job.grams) }
+
+spec fn joined(batches: [List<Job>]) -> [Job] { batches.flat_map(batch => batch) }
+
 // `ready` has the most urgent cloth first.
 pub fn gather(ready: [Job], vat: Vat, now: Moment) -> Dips {
   proved require every job in ready { job.grams <= vat.dye.strength }
+  claim terminates
+  claim is_permutation(result.all_jobs(), ready)
+  claim result.overloads_no_bath(vat, now)
+  claim result.keeps_nobody_waiting(vat, now)
+  claim result.wastes_no_dye(vat, now)
 
   var waiting = copy ready, into_fresh_bath = List<Job>(), new_baths = List<List<Job>>()
   if vat.fresh_bath(now) is some(bath) {
     (into_fresh_bath, waiting) = fill(waiting, bath.strength_left)
   }
 
+  spec beyond_fresh_bath = waiting
   while justifies_mixing(waiting, vat.dye, now) {
+    invariant is_permutation(joined(new_baths) + waiting, beyond_fresh_bath)
+    invariant every job in waiting { job.grams <= vat.dye.strength }
+    invariant are_called_for(new_baths, demand_of(waiting, now), vat.dye, now)
+    decreases waiting.size
+
     (batch, left_out) = fill(waiting, vat.dye.strength)
     new_baths.push(batch)
     waiting = left_out
@@ -33,6 +106,8 @@ pub fn gather(ready: [Job], vat: Vat, now: Moment) -> Dips {
 }
 
 fn justifies_mixing(ready: [Job], dye: Dye, now: Moment) -> Bool {
+  claim result == calls_for_a_bath(ready, dye, now)
+
   if ready.is_empty() { return false }
   ready.any(job => job.latest_start <= now) or ready.sum(job => i128(job.grams)) >= dye.worth_mixing
 }
@@ -40,8 +115,16 @@ fn justifies_mixing(ready: [Job], dye: Dye, now: Moment) -> Bool {
 // Takes each cloth that still fits, in order, and returns those and the ones that were left out.
 // A tighter packing could save some dye, but only by passing over a cloth that's more urgent.
 fn fill(ready: [Job], strength: u32) -> (List<Job>, List<Job>) {
+  claim is_permutation(result.0 + result.1, ready)
+  claim weight(result.0) <= strength
+  claim every job in result.1 { weight(result.0) + job.grams > strength }
+
   var batch = List<Job>(), left_out = List<Job>(), strength_left = strength
-  for job in ready {
+  for at, job in ready {
+    invariant is_permutation(batch + left_out, ready[..at])
+    invariant weight(batch) + strength_left == strength
+    invariant every other in left_out { other.grams > strength_left }
+
     if job.grams <= strength_left {
       strength_left -= job.grams
       batch.push(job)
