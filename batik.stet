@@ -5,7 +5,7 @@
 must not panic
 
 import ./cloth { Cloth, Need, Step }
-import ./jobs { by_urgency }
+import ./jobs { by_urgency, job_for }
 import ./lists { WorkLists }
 import ./refusal { Refusal }
 import ./vat { Bath, Dye, Vat, can_take }
@@ -179,7 +179,33 @@ export fn Workshop.set_raining(edit self, is_raining: Bool) {
 
 // Returns what to do next. Asking changes nothing.
 export fn Workshop.work_lists(self, now: Moment) -> WorkLists {
+  // Each unfinished cloth is listed once, under what it needs, and nothing else is listed.
+  claim every number, cloth in @cloths {
+    cloth.need() is :nothing or result.under(cloth.need()).count_of(job_for(number, cloth)) == 1
+  }
+
+  claim every need: Need {
+    every job in result.under(need) {
+      job.need == need and job == job_for(job.cloth, @cloths[job.cloth])
+    }
+  }
+
   claim every job in result.boil { @cloths[job.cloth].is_approved }
+  claim if @is_raining { result.dry.is_empty() } else { result.waiting_for_sun.is_empty() }
+
+  claim every dye, vat in @vats {
+    result.dips[dye].overloads_no_bath(vat, now)
+      and result.dips[dye].keeps_nobody_waiting(vat, now)
+      and result.dips[dye].wastes_no_dye(vat, now)
+  }
+
+  // No cloth that's ready for a dip is made late by waiting for company.
+  claim every number, cloth in @cloths {
+    if cloth.need() is :dip(dye) and cloth.latest_start() <= now {
+      result.dips[dye].into_fresh_bath.has(job_for(number, cloth))
+        or result.dips[dye].new_baths.any(batch => batch.has(job_for(number, cloth)))
+    }
+  }
 
   WorkLists.new(by_urgency(@cloths), @vats, @is_raining, now)
 }

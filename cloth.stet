@@ -25,6 +25,7 @@ pub type Cloth {
   pub readonly is_approved: Bool = false,
 }
   claim @done <= @steps.size
+  claim every step in @steps { step.takes >= 0s }
   claim if @last_dip is some(at) { at < @done and @steps[at].action is :dip(_) }
   claim if @is_soaking {
     @done < @steps.size
@@ -51,6 +52,10 @@ pub fn Cloth.new(recipe: [Step], grams: u32, due: Moment) -> Cloth fails Refusal
 pub fn Cloth.next_action(self) -> Action? { @steps.get(@done)?.action }
 
 pub fn Cloth.need(self) -> Need {
+  claim (result is :nothing) == (@done == @steps.size and (@last_dip is none or @is_approved))
+  claim if result is :dip(dye) { @next_action() == :dip(dye) }
+  claim if result is :wax { @next_action() == :wax }
+  claim if result is :dry { @next_action() == :dry }
   claim (result is :boil) == (@next_action() == :boil and @is_approved)
 
   if @is_soaking { return :soak }
@@ -77,10 +82,23 @@ fn Cloth.has_complete_shade(self) -> Bool {
 
 // Returns when the next step has to begin, if the rest follow without a break.
 pub fn Cloth.latest_start(self) -> Moment {
+  claim result.micros() == max(@due.micros() - micros_for(@steps[@done..]), earliest_micros)
+
   var start = @due
-  for step in @steps[@done..] { start -= step.takes }
+  left = @steps[@done..]
+  for at, step in left {
+    invariant start.micros() == max(@due.micros() - micros_for(left[..at]), earliest_micros)
+
+    start -= step.takes
+  }
+
   start
 }
+
+// The earliest Moment, which is about 18,000 years ago.
+const earliest_micros = -(1 << 59)
+
+spec fn micros_for(steps: [Step]) -> Int { steps.sum(step => step.takes.micros()) }
 
 // Returns the dye that the cloth is ready to go into.
 pub fn Cloth.dye_wanted(self) -> Int fails Refusal {

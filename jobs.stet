@@ -13,6 +13,9 @@ pub data Job {
 }
 
 pub fn job_for(number: Int, cloth: Cloth) -> Job {
+  claim result.cloth == number and result.step == cloth.done and result.grams == cloth.grams
+  claim result.need == cloth.need() and result.latest_start == cloth.latest_start()
+
   Job {
     cloth: number,
     step: cloth.done,

@@ -1,6 +1,7 @@
 // Sorts the jobs into work lists.
 
 import ./batching { Dips, gather }
+import ./cloth { Need }
 import ./jobs { Job, needing }
 import ./vat { Vat, can_take }
 
@@ -19,9 +20,28 @@ pub data WorkLists {
   waiting_for_sun: List<Job>,
 }
 
+// All the jobs on the list or lists for a need.
+pub spec fn WorkLists.under(self, need: Need) -> [Job] {
+  match need {
+    :wax => @wax
+    :dip(dye) => if 0 <= dye < @dips.size { @dips[dye].all_jobs() } else { [] }
+    :soak => @soak
+    :dry => @dry + @waiting_for_sun
+    :judgment => @judge
+    :boil => @boil
+    :nothing => []
+  }
+}
+
 pub fn WorkLists.new(jobs: [Job], vats: [Vat], is_raining: Bool, now: Moment) -> WorkLists {
   proved require every job in jobs {
     if job.need is :dip(dye) { can_take(vats, dye, job.grams) }
+  }
+
+  claim result.dips.size == vats.size
+
+  claim every need: Need {
+    need is :nothing or is_permutation(result.under(need), needing(jobs, need))
   }
 
   wet = needing(jobs, :dry)
