@@ -133,3 +133,23 @@ test "cloths share a bath only with those that need the same dye now" {
   expect dips[0].new_baths.map(batch => numbers(batch)) == [[0, 3]]
   expect dips[1].new_baths.is_empty() and numbers(dips[1].waiting) == [1]
 }
+
+test "the lists say when a waiting cloth will stop waiting" {
+  var shop = Workshop.new()
+  _ = shop.add_dye(indigo_dye)
+  _ = shop.add_cloth([indigo, dry], 100, at(10h))
+  latest_start = at(8h + 45m)
+  expect shop.work_lists(latest_start - 1us).changes_at == latest_start
+
+  lists = shop.work_lists(latest_start)
+  expect lists.dips[0].new_baths.size == 1 and lists.changes_at is none
+}
+
+test "the lists say when a bath goes stale, if any cloth is listed for it" {
+  var shop = Workshop.new()
+  _ = shop.add_dye(indigo_dye)
+  shop.mix_bath(0, at(0h))
+  expect shop.work_lists(at(1h)).changes_at is none
+  _ = shop.add_cloth([indigo], 100, next_week)
+  expect shop.work_lists(at(1h)).changes_at == at(4h)
+}

@@ -18,6 +18,9 @@ pub data WorkLists {
   boil: List<Job>,
   // These would be on `dry` if it weren't raining.
   waiting_for_sun: List<Job>,
+  // When these lists will change even if nothing is reported, so ask again then. That's when a
+  // waiting cloth reaches its latest start, or a bath that has cloths listed for it goes stale.
+  changes_at: Moment?,
 }
 
 // All the jobs on the list or lists for a need.
@@ -44,14 +47,31 @@ pub fn WorkLists.new(jobs: [Job], vats: [Vat], is_raining: Bool, now: Moment) ->
     need is :nothing or is_permutation(result.under(need), needing(jobs, need))
   }
 
+  dips = List.filled_by(vats.size, dye => gather(needing(jobs, :dip(dye)), vats[dye], now))
+  changes_at = next_change(dips, vats)
   wet = needing(jobs, :dry)
   WorkLists {
     wax: needing(jobs, :wax),
-    dips: List.filled_by(vats.size, dye => gather(needing(jobs, :dip(dye)), vats[dye], now)),
+    dips,
     soak: needing(jobs, :soak),
     dry: if is_raining { [] } else { wet },
     judge: needing(jobs, :judgment),
     boil: needing(jobs, :boil),
     waiting_for_sun: if is_raining { wet } else { [] },
+    changes_at,
   }
+}
+
+fn next_change(dips: [Dips], vats: [Vat]) -> Moment? {
+  require dips.size == vats.size
+
+  var changes = List<Moment>()
+  for dye, vat in vats {
+    for job in dips[dye].waiting { changes.push(job.latest_start) }
+    if vat.bath is some(bath) and not dips[dye].into_fresh_bath.is_empty() {
+      changes.push(bath.stale_at)
+    }
+  }
+
+  changes.min()
 }

@@ -78,6 +78,26 @@ static void test_a_pale_cloth_is_dipped_again_before_its_boil(void) {
   batik_drop_Workshop(&shop);
 }
 
+static void test_a_lone_cloth_waits_until_its_latest_start(void) {
+  batik_Workshop shop;
+  batik_Workshop_new(&shop);
+  int64_t dye = number(batik_Workshop_add_dye(&shop, &indigo));
+  batik_Step steps[] = {dip(dye), dry};
+  int64_t cloth = number(batik_Workshop_add_cloth(&shop, RECIPE(steps), 200, MINUTES(100)));
+
+  batik_WorkLists lists = batik_Workshop_work_lists(&shop, MINUTES(0));
+  CHECK(lists.dips.data[dye].waiting.size == 1 && lists.dips.data[dye].new_baths.size == 0);
+  CHECK(lists.changes_at.is_some && lists.changes_at.value == MINUTES(25));
+  batik_drop_WorkLists(&lists);
+
+  lists = batik_Workshop_work_lists(&shop, MINUTES(25));
+  batik_drop_Workshop(&shop);  // The lists don't borrow from it.
+  batik_Dips dips = lists.dips.data[dye];
+  CHECK(dips.waiting.size == 0 && dips.new_baths.size == 1 && !lists.changes_at.is_some);
+  CHECK(dips.new_baths.data[0].size == 1 && dips.new_baths.data[0].data[0].cloth == cloth);
+  batik_drop_WorkLists(&lists);
+}
+
 static void test_a_refusal_has_a_message(void) {
   const char *expected = "the recipe has no steps";
   batik_Str message = batik_message(batik_Refusal_empty_recipe);
@@ -87,6 +107,7 @@ static void test_a_refusal_has_a_message(void) {
 int main(void) {
   test_steps_keep_their_order();
   test_a_pale_cloth_is_dipped_again_before_its_boil();
+  test_a_lone_cloth_waits_until_its_latest_start();
   test_a_refusal_has_a_message();
   puts("The C tests passed.");
 }
