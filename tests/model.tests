@@ -1,0 +1,220 @@
+// Compares the library with a slow model. The model keeps a diary for each cloth and reads its
+// answers out of that, and it calls none of the library's code.
+
+import random
+import ../batik { Workshop }
+import ../batching { Dips }
+import ../cloth { Need, Step }
+import ../jobs { Job }
+import ../lists { WorkLists }
+import ../samples { at, boil, dry, indigo, indigo_dye, soga, soga_dye, wax }
+
+const dyes = [indigo_dye, soga_dye]
+
+type Entry = went_in | finished(Step) | approved | too_pale
+type Piece { grams: u32, due: Moment, to_do: List<Step>, diary: List<Entry> = [] }
+type Tub { mixed_at: Moment, contents: List<u32> = [] }
+type Model { pieces: List<Piece> = [], tubs: List<Tub?> = [none, none], is_raining: Bool = false }
+
+fn Piece.steps_done(self) -> Int { @diary.count(entry => entry is :finished(_)) }
+
+fn Piece.is_approved(self) -> Bool {
+  for entry in reverse @diary {
+    if entry is :approved { return true }
+    if entry is :went_in | :too_pale or entry == :finished(boil) { return false }
+  }
+
+  false
+}
+
+// The last dip and its drying, if the dyer can now see what they made of the shade.
+fn Piece.round_to_judge(self) -> List<Step>? {
+  var round = List<Step>()
+  for entry in reverse @diary {
+    if entry is :went_in { return none }
+    :finished(step) = entry else continue
+    round.insert(0, step)
+    if step == wax or step == boil { return none }
+    if step == dry { continue }
+    return if @to_do.first() == dry or @to_do.first() == step { none } else { round }
+  }
+
+  none
+}
+
+fn Piece.need(self) -> Need {
+  if @diary.last() == :went_in { return :soak }
+  must_be_seen = @round_to_judge() is not none or @to_do.first() == boil
+  if must_be_seen and not @is_approved() { return :judgment }
+  next = @to_do.first() else return :nothing
+  match next.action {
+    :wax => :wax
+    :dip(dye) => :dip(dye)
+    :dry => :dry
+    :boil => :boil
+  }
+}
+
+// How many grams a dye's bath can still take.
+fn Model.room(self, dye: Int, now: Moment) -> Int {
+  tub = @tubs[dye] else return 0
+  if now - tub.mixed_at >= dyes[dye].stays_fresh { return 0 }
+  Int(dyes[dye].strength) - tub.contents.sum(grams => Int(grams))
+}
+
+fn Model.jobs(self, need: Need) -> List<Job> {
+  var jobs = List<Job>()
+  for cloth, piece in @pieces {
+    if piece.need() != need { continue }
+    latest_start = piece.due - piece.to_do.sum(step => step.takes.seconds()) * 1s
+    job = Job { cloth, step: piece.steps_done(), need, grams: piece.grams, latest_start }
+    jobs.insert(jobs.count(earlier => earlier.latest_start <= latest_start), job)
+  }
+
+  jobs
+}
+
+fn total(jobs: [Job]) -> Int { jobs.sum(job => Int(job.grams)) }
+
+fn load(edit ready: List<Job>, room: Int) -> List<Job> {
+  var batch = List<Job>()
+  while ready.find_where(job => total(batch) + job.grams <= room) is some(position) {
+    batch.push(ready.remove(position))
+  }
+
+  batch
+}
+
+fn Model.dips(self, dye: Int, now: Moment) -> Dips {
+  var waiting = @jobs(:dip(dye)), new_baths = List<List<Job>>()
+  into_fresh_bath = load(edit waiting, @room(dye, now))
+  while total(waiting) >= dyes[dye].worth_mixing or waiting.any(job => now >= job.latest_start) {
+    new_baths.push(load(edit waiting, dyes[dye].strength))
+  }
+
+  Dips { into_fresh_bath, new_baths, waiting }
+}
+
+// This leaves out `changes_at`, which the test checks by asking again at that time.
+fn Model.lists(self, now: Moment) -> WorkLists {
+  WorkLists {
+    wax: @jobs(:wax),
+    dips: [@dips(0, now), @dips(1, now)],
+    soak: @jobs(:soak),
+    dry: if @is_raining { [] } else { @jobs(:dry) },
+    judge: @jobs(:judgment),
+    boil: @jobs(:boil),
+    waiting_for_sun: if @is_raining { @jobs(:dry) } else { [] },
+    changes_at: none,
+  }
+}
+
+type Report = immerse | finish(Int) | approve | add_dips(u8)
+
+// Returns whether the report is accepted.
+fn Model.hear(edit self, cloth: Int, report: Report, now: Moment) -> Bool {
+  var piece = @pieces[cloth]
+  match report {
+    :immerse => {
+      :dip(dye) = piece.need() else return false
+      if piece.grams > @room(dye, now) { return false }
+      if edit @tubs[dye] is some(tub) { tub.contents.push(piece.grams) }
+      piece.diary.push(:went_in)
+    }
+    :finish(step) => {
+      if step != piece.steps_done() or piece.need() is :dip(_) | :judgment | :nothing {
+        return false
+      }
+
+      piece.diary.push(:finished(piece.to_do.remove(0)))
+    }
+    :approve => {
+      if piece.need() is not :judgment { return false }
+      piece.diary.push(:approved)
+    }
+    :add_dips(count) => {
+      round = piece.round_to_judge() else return false
+      if count == 0 { return false }
+      for _ in 0..count { piece.to_do = round + piece.to_do }
+      piece.diary.push(:too_pale)
+    }
+  }
+
+  @pieces[cloth] = piece
+  true
+}
+
+fn is_accepted(edit shop: Workshop, cloth: Int, report: Report, now: Moment) -> Bool {
+  {
+    match report {
+      :immerse => shop.immerse(cloth, now)
+      :finish(step) => shop.finish_step(cloth, step)
+      :approve => shop.approve_shade(cloth)
+      :add_dips(count) => shop.add_dips(cloth, count)
+    }
+  } catch _ {
+    return false
+  }
+
+  true
+}
+
+// Weights and times are round numbers, so that they often tie or land exactly on a limit.
+fn random_piece(edit rng: random.Rng, now: Moment) -> Piece {
+  steps = [wax, indigo, indigo, soga, dry, dry, boil]
+  var to_do = List<Step>()
+  for _ in 0..=rng.below(6) { to_do.push(steps[rng.below(steps.size)]) }
+  Piece { grams: u32(100 + 100 * rng.below(8)), due: now + 15m * rng.below(100), to_do }
+}
+
+fn random_report(edit rng: random.Rng, piece: Piece) -> Report {
+  match rng.below(8) {
+    0 | 1 => :immerse
+    2 | 3 | 4 => :finish(piece.steps_done())
+    5 => :finish(piece.steps_done() + rng.below(3) - 1)
+    6 => :approve
+    else => :add_dips(u8(rng.below(3)))
+  }
+}
+
+test "the library agrees with the model, through days of right and wrong reports" (seed: u64) {
+  var rng = random.new(seed), shop = Workshop.new(), model = Model {}, now = at(0h)
+  for dye in dyes { _ = shop.add_dye(dye) }
+
+  for _ in 0..200 {
+    match rng.below(16) {
+      0 => {
+        piece = random_piece(edit rng, now)
+        expect shop.add_cloth(piece.to_do, piece.grams, piece.due) == model.pieces.size
+        model.pieces.push(piece)
+      }
+      1 => {
+        dye = rng.below(2)
+        shop.mix_bath(dye, now)
+        model.tubs[dye] = Tub { mixed_at: now }
+      }
+      2 => {
+        model.is_raining = not model.is_raining
+        shop.set_raining(model.is_raining)
+      }
+      3 | 4 => now += 15m * (rng.below(12) - 1)  // Now and then the clock is set back.
+      else => {
+        if model.pieces.is_empty() { continue }
+        cloth = rng.below(model.pieces.size)
+        report = random_report(edit rng, model.pieces[cloth])
+        expect is_accepted(edit shop, cloth, report, now) == model.hear(cloth, report, now)
+      }
+    }
+
+    lists = shop.work_lists(now)
+    expected = model.lists(now)
+    expect WorkLists { ..lists, changes_at: none } == expected
+    if lists.changes_at is some(change) {
+      expect change > now
+      expect model.lists(change - 1us) == expected
+      expect model.lists(change) != expected
+    } else {
+      expect model.lists(now + 1000h) == expected
+    }
+  }
+}
