@@ -37,6 +37,10 @@ pub type Workshop { cloths: List<Cloth> = [], vats: List<Vat> = [], is_raining: 
 // How far a cloth has come. Its first `done` steps are finished.
 pub data Progress { steps: List<Step>, done: Int, need: Need }
 
+// The `due` for a cloth that can wait as long as it has to. It's the latest Moment that there is,
+// and a larger number, such as INT64_MAX, would stop the call.
+export const no_deadline: Moment = Moment.epoch() + (1 << 59) * 1us
+
 export fn Workshop.new() -> Workshop { Workshop {} }
 
 // Adds a dye that recipes can use, and returns its number.

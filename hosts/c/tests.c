@@ -15,7 +15,6 @@
   } while (0)
 #define RECIPE(steps) ((batik_StepSlice){steps, sizeof steps / sizeof *steps})
 #define MINUTES(count) ((count) * INT64_C(60000000))
-#define NEXT_WEEK MINUTES(7 * 24 * 60)
 
 static const batik_Step wax = {.action = {.kind = batik_Action_wax}, .takes = MINUTES(120)};
 static const batik_Step dry = {.action = {.kind = batik_Action_dry}, .takes = MINUTES(60)};
@@ -40,7 +39,7 @@ static void test_steps_keep_their_order(void) {
   batik_Workshop shop;
   batik_Workshop_new(&shop);
   batik_Step steps[] = {wax, dry};
-  int64_t cloth = number(batik_Workshop_add_cloth(&shop, RECIPE(steps), 300, NEXT_WEEK));
+  int64_t cloth = number(batik_Workshop_add_cloth(&shop, RECIPE(steps), 300, batik_no_deadline));
   memset(steps, 0, sizeof steps);  // The library has its own copy.
 
   REFUSED(batik_Workshop_finish_step(&shop, cloth, 1), out_of_order);
@@ -61,7 +60,7 @@ static void test_a_pale_cloth_is_dipped_again_before_its_boil(void) {
   batik_Workshop_new(&shop);
   int64_t dye = number(batik_Workshop_add_dye(&shop, &indigo));
   batik_Step steps[] = {dip(dye), boil};
-  int64_t cloth = number(batik_Workshop_add_cloth(&shop, RECIPE(steps), 600, NEXT_WEEK));
+  int64_t cloth = number(batik_Workshop_add_cloth(&shop, RECIPE(steps), 600, batik_no_deadline));
 
   ACCEPTED(batik_Workshop_mix_bath(&shop, dye, MINUTES(0)));
   ACCEPTED(batik_Workshop_immerse(&shop, cloth, MINUTES(0)));
