@@ -13,3 +13,7 @@ compile() {
 
 compile tests -g -fsanitize=address,undefined -fno-sanitize-recover=all
 dist/tests
+
+compile shop -g -fsanitize=address,undefined -fno-sanitize-recover=all
+dist/shop > dist/shop.txt
+diff hosts/c/shop.expected dist/shop.txt
