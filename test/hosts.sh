@@ -17,3 +17,6 @@ dist/tests
 compile shop -g -fsanitize=address,undefined -fno-sanitize-recover=all
 dist/shop > dist/shop.txt
 diff hosts/c/shop.expected dist/shop.txt
+
+compile large -O2
+dist/large 10000 1
