@@ -19,6 +19,12 @@ pub type Workshop { cloths: List<Cloth> = [], vats: List<Vat> = [], is_raining: 
       if step.action is :dip(dye) { can_take(@vats, dye, cloth.grams) }
     }
   }
+  // No other call adds a step to a cloth, finishes one or undoes one.
+  claim every method except [finish_step, add_dips] {
+    every at, cloth in old @cloths {
+      at < @cloths.size and @cloths[at].steps == cloth.steps and @cloths[at].done == cloth.done
+    }
+  }
   // A cloth only gets into a bath by `immerse`, which charges the bath for it.
   claim every method except [immerse] {
     every at, cloth in @cloths {
@@ -123,6 +129,11 @@ export fn Workshop.immerse(edit self, cloth: Int, now: Moment) fails Refusal {
 // Reports that a step is finished. `step` is its position among the cloth's steps, so a report
 // that's sent twice is refused, and doesn't finish the following step as well.
 export fn Workshop.finish_step(edit self, cloth: Int, step: Int) fails Refusal {
+  claim succeeds
+    == old (@cloths.get(cloth) is some(found)
+      and step == found.done
+      and found.need() is :wax | :soak | :dry | :boil)
+
   claim if fails { self == old self }
 
   claim if succeeds {

@@ -33,6 +33,10 @@ pub type Cloth {
       and @last_dip is none
       and not @is_approved
   }
+  claim if @last_dip is some(at) {
+    every later in at + 1..@done { @steps[later].action is :dry }
+  }
+  claim every method { @grams == old @grams and @due == old @due }
   // What has been done stays done.
   claim every method { (old @steps)[..old @done].is_prefix_of(@steps[..@done]) }
 

@@ -16,6 +16,7 @@ pub data Bath { strength_left: u32, stale_at: Moment }
 
 pub type Vat { pub readonly dye: Dye, pub readonly bath: Bath? = none }
   claim if @bath is some(bath) { bath.strength_left <= @dye.strength }
+  claim every method { @dye == old @dye }
 
 pub fn Vat.new(dye: Dye) -> Vat fails Refusal {
   claim if succeeds { result.dye == dye and result.bath is none }
