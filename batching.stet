@@ -14,6 +14,68 @@ pub data Dips {
   waiting: List<Job>,
 }
 
+// `ready` has the most urgent cloth first.
+pub fn gather(ready: [Job], vat: Vat, now: Moment) -> Dips {
+  proved require every job in ready { job.grams <= vat.dye.strength }
+  claim terminates
+  claim is_permutation(result.all_jobs(), ready)
+  claim result.overloads_no_bath(vat, now)
+  claim result.keeps_nobody_waiting(vat, now)
+  claim result.wastes_no_dye(vat, now)
+
+  var waiting = copy ready, into_fresh_bath = List<Job>(), new_baths = List<List<Job>>()
+  if vat.fresh_bath(now) is some(bath) {
+    (into_fresh_bath, waiting) = fill(waiting, bath.strength_left)
+  }
+
+  spec beyond_fresh_bath = waiting
+  while justifies_mixing(waiting, vat.dye, now) {
+    invariant is_permutation(joined(new_baths) + waiting, beyond_fresh_bath)
+    invariant every job in waiting { job.grams <= vat.dye.strength }
+    invariant are_called_for(new_baths, demand_of(waiting, now), vat.dye, now)
+    decreases waiting.size
+
+    (batch, left_out) = fill(waiting, vat.dye.strength)
+    new_baths.push(batch)
+    waiting = left_out
+  }
+
+  Dips { into_fresh_bath, new_baths, waiting }
+}
+
+fn justifies_mixing(ready: [Job], dye: Dye, now: Moment) -> Bool {
+  claim result == calls_for_a_bath(ready, dye, now)
+
+  if ready.is_empty() { return false }
+  ready.any(job => job.latest_start <= now) or ready.sum(job => i128(job.grams)) >= dye.worth_mixing
+}
+
+// Takes each cloth that still fits, in order, and returns those and the ones that were left out.
+// A tighter packing could save some dye, but only by passing over a cloth that's more urgent.
+fn fill(ready: [Job], strength: u32) -> (List<Job>, List<Job>) {
+  claim is_permutation(result.0 + result.1, ready)
+  claim weight(result.0) <= strength
+  claim every job in result.1 { weight(result.0) + job.grams > strength }
+
+  var batch = List<Job>(), left_out = List<Job>(), strength_left = strength
+  for at, job in ready {
+    invariant is_permutation(batch + left_out, ready[..at])
+    invariant weight(batch) + strength_left == strength
+    invariant every other in left_out { other.grams > strength_left }
+
+    if job.grams <= strength_left {
+      strength_left -= job.grams
+      batch.push(job)
+    } else {
+      left_out.push(job)
+    }
+  }
+
+  (batch, left_out)
+}
+
+// The rest of this file defines the terms that the claims use.
+
 pub spec fn Dips.all_jobs(self) -> [Job] { @into_fresh_bath + joined(@new_baths) + @waiting }
 
 pub spec fn Dips.overloads_no_bath(self, vat: Vat, now: Moment) -> Bool {
@@ -75,63 +137,3 @@ spec fn has_late(jobs: [Job], now: Moment) -> Bool {
 spec fn weight(jobs: [Job]) -> Int { jobs.sum(job => job.grams) }
 
 spec fn joined(batches: [List<Job>]) -> [Job] { batches.flat_map(batch => batch) }
-
-// `ready` has the most urgent cloth first.
-pub fn gather(ready: [Job], vat: Vat, now: Moment) -> Dips {
-  proved require every job in ready { job.grams <= vat.dye.strength }
-  claim terminates
-  claim is_permutation(result.all_jobs(), ready)
-  claim result.overloads_no_bath(vat, now)
-  claim result.keeps_nobody_waiting(vat, now)
-  claim result.wastes_no_dye(vat, now)
-
-  var waiting = copy ready, into_fresh_bath = List<Job>(), new_baths = List<List<Job>>()
-  if vat.fresh_bath(now) is some(bath) {
-    (into_fresh_bath, waiting) = fill(waiting, bath.strength_left)
-  }
-
-  spec beyond_fresh_bath = waiting
-  while justifies_mixing(waiting, vat.dye, now) {
-    invariant is_permutation(joined(new_baths) + waiting, beyond_fresh_bath)
-    invariant every job in waiting { job.grams <= vat.dye.strength }
-    invariant are_called_for(new_baths, demand_of(waiting, now), vat.dye, now)
-    decreases waiting.size
-
-    (batch, left_out) = fill(waiting, vat.dye.strength)
-    new_baths.push(batch)
-    waiting = left_out
-  }
-
-  Dips { into_fresh_bath, new_baths, waiting }
-}
-
-fn justifies_mixing(ready: [Job], dye: Dye, now: Moment) -> Bool {
-  claim result == calls_for_a_bath(ready, dye, now)
-
-  if ready.is_empty() { return false }
-  ready.any(job => job.latest_start <= now) or ready.sum(job => i128(job.grams)) >= dye.worth_mixing
-}
-
-// Takes each cloth that still fits, in order, and returns those and the ones that were left out.
-// A tighter packing could save some dye, but only by passing over a cloth that's more urgent.
-fn fill(ready: [Job], strength: u32) -> (List<Job>, List<Job>) {
-  claim is_permutation(result.0 + result.1, ready)
-  claim weight(result.0) <= strength
-  claim every job in result.1 { weight(result.0) + job.grams > strength }
-
-  var batch = List<Job>(), left_out = List<Job>(), strength_left = strength
-  for at, job in ready {
-    invariant is_permutation(batch + left_out, ready[..at])
-    invariant weight(batch) + strength_left == strength
-    invariant every other in left_out { other.grams > strength_left }
-
-    if job.grams <= strength_left {
-      strength_left -= job.grams
-      batch.push(job)
-    } else {
-      left_out.push(job)
-    }
-  }
-
-  (batch, left_out)
-}

@@ -19,7 +19,7 @@ pub type Cloth {
   pub readonly done: Size = 0,
   // Whether it's in a bath, for a dip that isn't finished yet.
   pub readonly is_soaking: Bool = false,
-  // The position of the latest finished dip, until wax or a boil follows it.
+  // The position of the latest finished dip, until the cloth is waxed, boiled or immersed again.
   pub readonly last_dip: Size? = none,
   // Whether the dyer has approved the shade since the last dip or boil.
   pub readonly is_approved: Bool = false,
@@ -27,14 +27,14 @@ pub type Cloth {
   claim @done <= @steps.size
   claim every step in @steps { step.takes >= 0s }
   claim if @last_dip is some(at) { at < @done and @steps[at].action is :dip(_) }
+  claim if @last_dip is some(at) {
+    every later in at + 1..@done { @steps[later].action is :dry }
+  }
   claim if @is_soaking {
     @done < @steps.size
       and @steps[@done].action is :dip(_)
       and @last_dip is none
       and not @is_approved
-  }
-  claim if @last_dip is some(at) {
-    every later in at + 1..@done { @steps[later].action is :dry }
   }
   claim every method { @grams == old @grams and @due == old @due }
   // What has been done stays done.
