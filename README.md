@@ -1,2 +1,91 @@
 # Batik dye day planner
-A library for a batik workshop's C program. It says which cloths to wax, dip, dry or boil next.
+A library for a batik workshop's C program. It says which cloths to wax, dip, dry or boil next, and gathers the ones that need the same dye into baths. The program reports what happens and asks for work lists. It keeps the screen and the clock.
+
+## Build it and try it
+```sh
+stet release batik.stet --lib c -o out
+cc -O2 -iquote out hosts/c/shop.c out/batik_rt.c out/libbatik.a -pthread -o out/shop
+out/shop
+```
+[hosts/c/shop.c](hosts/c/shop.c) plays out a day with three cloths, a pale shade and a shower. Part of it:
+```text
+08:30  mix a bath of indigo
+08:30  dip parang
+08:30  dip kawung
+08:50  dry parang
+08:50  dry kawung
+09:00  dip truntum
+```
+
+## Call it
+This builds in the same way, and prints `waiting: 1, ask again at minute 525`.
+```c
+#include "batik.h"
+#include <stdio.h>
+
+#define MINUTE INT64_C(60000000)
+
+int main(void) {
+  batik_Workshop shop;
+  batik_Workshop_new(&shop);
+
+  batik_Dye indigo = {.strength = 1000, .worth_mixing = 600, .stays_fresh = 240 * MINUTE};
+  batik_IntOrRefusal dye = batik_Workshop_add_dye(&shop, &indigo);
+  if (dye.kind != batik_IntOrRefusal_ok) return 1;
+
+  batik_Step recipe[] = {
+    {.action = {.kind = batik_Action_dip, .dip = dye.ok}, .takes = 15 * MINUTE},
+    {.action = {.kind = batik_Action_dry}, .takes = 60 * MINUTE},
+  };
+  batik_IntOrRefusal cloth =
+    batik_Workshop_add_cloth(&shop, (batik_StepSlice){recipe, 2}, 250, 600 * MINUTE);
+  if (cloth.kind != batik_IntOrRefusal_ok) return 1;
+
+  // 250 g isn't worth a bath, so the cloth waits for company until its latest starting time.
+  batik_WorkLists lists = batik_Workshop_work_lists(&shop, 0);
+  printf("waiting: %zu", lists.dips.data[dye.ok].waiting.size);
+  if (lists.changes_at.is_some) printf(", ask again at minute %d", (int)(lists.changes_at.value / MINUTE));
+  puts("");
+
+  batik_drop_WorkLists(&lists);
+  batik_drop_Workshop(&shop);
+}
+```
+Each name below begins with `batik_Workshop_`, and out/batik.h has the details.
+
+| Call | When |
+|-|-|
+| `add_dye` | To say how much cloth a bath can take, how much justifies mixing one, and how long it stays fresh |
+| `add_cloth` | To give a cloth's recipe, weight and due time, which may be `batik_no_deadline` |
+| `work_lists` | After each report, and at the `changes_at` of the last lists |
+| `mix_bath` | A bath has been mixed |
+| `immerse` | Just before a cloth goes into a bath. If it's refused, keep the cloth out |
+| `finish_step` | A waxing, dip, drying or boil is over. Pass the job's `cloth` and `step` |
+| `approve_shade`, `add_dips` | The dyer is content with a shade, or wants it deeper |
+| `set_raining` | Rain begins or ends. Drying waits while it rains |
+| `progress`, `fresh_bath` | To show one cloth's steps, or what's left of a bath |
+
+- A refused call returns its reason, and `batik_message` puts that in words.
+- Weights are grams of dry cloth. Times are microseconds, from any starting point. A time beyond ±2⁵⁹, a duration beyond ±2⁶⁰ or an action of no known kind aborts the process, as does running out of memory, unless the call is inside `batik_TRY`.
+- Free lists with `batik_drop_WorkLists`, and a cloth's progress with `batik_drop_Progress`. Nothing else may use a workshop while a report is being made to it.
+- Nothing is saved. To survive a restart, log the accepted reports and make them again.
+- Planning takes about 1 ms for 1,000 cloths. Its time grows with the number of ready cloths times the number of baths that they need, so 10,000 that each need a bath take about 0.1 s.
+
+[NOTES.md](NOTES.md) has the decisions that were made where the spec is silent.
+
+## What's proved
+For any series of calls:
+- **Steps keep their order.** Only a cloth's next step can be finished, and only once. Its steps change only when the dyer asks for dips, which puts exactly that many repeats of its latest dip and drying ahead of the rest.
+- **Nothing is boiled, or listed for boiling, without approval.** Only `approve_shade` gives one, and it's lost at a dip, a request for dips or a boil.
+- **A bath is never overloaded.** A ready cloth is let in exactly when the bath is fresh and has the strength for it, and the bath loses exactly that much. No dip is finished without that. Each listed batch fits its bath too.
+- **A cloth at its latest starting time stops waiting.** If it's ready for a dip, it's listed for a bath. That time is when it's due, less what its remaining steps take.
+- **Baths are called for when they're justified, and only then.** A fresh bath is used until no ready cloth fits. Each new one needs enough ready cloth, or a cloth that can't wait, and the cloths that are left waiting are too few for another.
+- **Each unfinished cloth is on exactly one list,** under what it needs. None is listed for drying in the rain.
+- **A refused report changes nothing,** and no call panics on arguments that are within the ranges above.
+
+## What's only tested
+- That the dyer is also asked before wax or another color covers a shade, and when further dips may be asked for.
+- The order of the lists, which cloths share a bath, and `changes_at`. These and the above are compared with a slow model, over random days of right and wrong reports.
+- Which dyes and recipes are refused, and the reason that each refusal gives.
+- That a crew with hands to spare, which follows the lists, finishes every cloth on time if there's no rain and no further dip. The library doesn't know how many people or tubs there are.
+- The C interface and the C programs. test/hosts.sh runs the C tests and the shop under the address and undefined-behavior sanitizers.
