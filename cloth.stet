@@ -53,10 +53,19 @@ pub fn Cloth.new(recipe: [Step], grams: u32, due: Moment) -> Cloth fails Refusal
   Cloth { grams, due, steps: recipe }
 }
 
-pub fn Cloth.next_action(self) -> Action? { @steps.get(@done)?.action }
+pub fn Cloth.next_action(self) -> Action? {
+  claim result == if @done < @steps.size { some(@steps[@done].action) } else { none }
+
+  @steps.get(@done)?.action
+}
 
 pub fn Cloth.need(self) -> Need {
   claim (result is :nothing) == (@done == @steps.size and (@last_dip is none or @is_approved))
+  claim (result is :soak) == @is_soaking
+  claim if result is :judgment {
+    not @is_approved and (@last_dip is not none or @next_action() == :boil)
+  }
+
   claim if result is :dip(dye) { @next_action() == :dip(dye) }
   claim if result is :wax { @next_action() == :wax }
   claim if result is :dry { @next_action() == :dry }
