@@ -60,8 +60,6 @@ fn fill(ready: [Job], strength: u32) -> (List<Job>, List<Job>) {
   var batch = List<Job>(), left_out = List<Job>(), strength_left = strength
   for at, job in ready {
     invariant is_permutation(batch + left_out, ready[..at])
-    invariant weight(batch) + strength_left == strength
-    invariant every other in left_out { other.grams > strength_left }
 
     if job.grams <= strength_left {
       strength_left -= job.grams

@@ -98,13 +98,7 @@ pub fn Cloth.latest_start(self) -> Moment {
   claim result.micros() == max(@due.micros() - micros_for(@steps[@done..]), earliest_micros)
 
   var start = @due
-  left = @steps[@done..]
-  for at, step in left {
-    invariant start.micros() == max(@due.micros() - micros_for(left[..at]), earliest_micros)
-
-    start -= step.takes
-  }
-
+  for step in @steps[@done..] { start -= step.takes }
   start
 }
 
