@@ -30,12 +30,20 @@ pub type Cloth {
   claim if @last_dip is some(at) {
     every later in at + 1..@done { @steps[later].action is :dry }
   }
+  // `last_dip` is kept for just as long as its color is on show.
+  claim if @last_dip is some(at) {
+    at < @steps.size and @steps[at].action is :dip(dye) and @top_dye() == dye
+  } else {
+    @top_dye() is none
+  }
   claim if @is_soaking {
     @done < @steps.size
       and @steps[@done].action is :dip(_)
       and @last_dip is none
       and not @is_approved
   }
+  // The dyer never approves a color that more drying or dips are about to change.
+  claim if @is_approved and @top_dye() is not none { @is_ready_to_judge() }
   claim every method { @grams == old @grams and @due == old @due }
   // What has been done stays done.
   claim every method { (old @steps)[..old @done].is_prefix_of(@steps[..@done]) }
@@ -60,10 +68,14 @@ pub fn Cloth.next_action(self) -> Action? {
 }
 
 pub fn Cloth.need(self) -> Need {
-  claim (result is :nothing) == (@done == @steps.size and (@last_dip is none or @is_approved))
+  claim (result is :nothing) == (@done == @steps.size and (@top_dye() is none or @is_approved))
   claim (result is :soak) == @is_soaking
-  claim if result is :judgment {
-    not @is_approved and (@last_dip is not none or @next_action() == :boil)
+  claim (result is :judgment)
+    == (not @is_approved and (@is_ready_to_judge() or @next_action() == :boil))
+
+  // No color is covered, or leaves the workshop, without the dyer's approval.
+  claim if @top_dye() is some(dye) and not @is_approved {
+    result is :judgment | :dry or result == :dip(dye)
   }
 
   claim if result is :dip(dye) { @next_action() == :dip(dye) }
@@ -84,13 +96,43 @@ pub fn Cloth.need(self) -> Need {
 
 // Every boil waits for the dyer, even if the cloth was never dipped.
 fn Cloth.awaits_judgment(self) -> Bool {
+  claim result == (not @is_approved and (@is_ready_to_judge() or @next_action() == :boil))
+
   not @is_approved and (@has_complete_shade() or @next_action() == :boil)
 }
 
 // A shade is complete when the recipe has no more drying or dips in the same dye to add to it.
 fn Cloth.has_complete_shade(self) -> Bool {
+  claim result == @is_ready_to_judge()
+
   at = @last_dip else return false
   @next_action() != :dry and @next_action() != @steps[at].action
+}
+
+// Whether a color is on show that the next step won't add to. This goes by the steps themselves,
+// and not by `last_dip`, and how long they take makes no difference.
+pub spec fn Cloth.is_ready_to_judge(self) -> Bool {
+  dye = @top_dye() else return false
+  next = @steps.get(@done) else return true
+  match next.action {
+    :wax | :boil => true
+    :dip(next_dye) => next_dye != dye
+    :dry => false
+  }
+}
+
+// The dye that the cloth last came out of, if it has at most been dried since.
+pub spec fn Cloth.top_dye(self) -> Int? {
+  if @is_soaking or @done > @steps.size { none } else { top_dye_after(@steps[..@done]) }
+}
+
+spec fn top_dye_after(finished: [Step]) -> Int? {
+  last = try finished.last()
+  match last.action {
+    :dip(dye) => dye
+    :dry => top_dye_after(finished[..finished.size - 1])
+    :wax | :boil => none
+  }
 }
 
 // Returns when the next step has to begin, if the rest follow without a break.
@@ -151,7 +193,7 @@ pub fn Cloth.approve(edit self) fails Refusal {
 
 // Repeats the latest dip, with the drying that followed it, before the rest of the recipe.
 pub fn Cloth.add_dips(edit self, count: u8) fails Refusal {
-  claim succeeds == (count > 0 and (old self).has_complete_shade())
+  claim succeeds == (count > 0 and (old self).is_ready_to_judge())
   claim if succeeds { @is_deepened(old self, count) } else { self == old self }
 
   if count == 0 { fail :no_dips }

@@ -40,6 +40,17 @@ test "a shade is judged once, after all of its dips" {
     == [:dip(0), :dry, :dip(0), :dry, :judgment, :boil]
 }
 
+test "dips in one dye make one shade, however long each of them takes" {
+  longer = Step { ..indigo, takes: indigo.takes * 2 }
+  expect needs_of([indigo, longer]) == [:dip(0), :dip(0), :judgment]
+  expect needs_of([longer, dry, indigo]) == [:dip(0), :dry, :dip(0), :judgment]
+}
+
+test "dips in two dyes make two shades, even if they take the same time" {
+  expect needs_of([indigo, Step { ..soga, takes: indigo.takes }])
+    == [:dip(0), :judgment, :dip(1), :judgment]
+}
+
 test "a shade is judged before wax or another color covers it, and at the recipe's end" {
   expect needs_of([indigo, dry, wax, indigo])
     == [:dip(0), :dry, :judgment, :wax, :dip(0), :judgment]
