@@ -4,7 +4,7 @@
 // A panic would abort the shop's program.
 must not panic
 
-import ./cloth { Cloth, Need, Step }
+import ./cloth { Cloth, Need, Step, is_workable }
 import ./jobs { by_urgency, job_for }
 import ./lists { WorkLists }
 import ./refusal { Refusal }
@@ -51,6 +51,7 @@ export fn Workshop.new() -> Workshop { Workshop {} }
 
 // Adds a dye that recipes can use, and returns its number.
 export fn Workshop.add_dye(edit self, dye: Dye) -> Int fails Refusal {
+  claim succeeds == dye.is_usable()
   claim if fails { self == old self }
   claim if succeeds {
     result == old @vats.size and @vats == old @vats + [Vat.new(dye)]
@@ -64,6 +65,11 @@ export fn Workshop.add_dye(edit self, dye: Dye) -> Int fails Refusal {
 // be finished.
 export fn Workshop.add_cloth(edit self, recipe: [Step], grams: u32, due: Moment) -> Int
     fails Refusal {
+  claim succeeds
+    == (is_workable(recipe, grams) and every step in recipe {
+      if step.action is :dip(dye) { can_take(old @vats, dye, grams) }
+    })
+
   claim if fails { self == old self }
 
   claim if succeeds {
@@ -82,6 +88,7 @@ export fn Workshop.add_cloth(edit self, recipe: [Step], grams: u32, due: Moment)
 
 // Reports that a bath was mixed at `now`. It replaces any earlier bath of that dye.
 export fn Workshop.mix_bath(edit self, dye: Int, now: Moment) fails Refusal {
+  claim succeeds == (0 <= dye < old @vats.size)
   claim if fails { self == old self }
 
   claim if succeeds {
@@ -174,6 +181,8 @@ export fn Workshop.approve_shade(edit self, cloth: Int) fails Refusal {
 // `count` times, and then the shade is judged again. This also takes back an approval, as long as
 // the cloth hasn't gone on to another step.
 export fn Workshop.add_dips(edit self, cloth: Int, count: u8) fails Refusal {
+  claim succeeds
+    == old (count > 0 and @cloths.get(cloth) is some(found) and found.is_ready_to_judge())
   claim if fails { self == old self }
 
   claim if succeeds {

@@ -52,6 +52,25 @@ test "a cloth that could never be dipped isn't taken on" {
   expect shop.add_cloth([wax, indigo], 1000, next_week) == 0
 }
 
+test "a step may take no time, so its latest start is when the cloth is due" {
+  var shop = Workshop.new()
+  _ = shop.add_dye(indigo_dye)
+  step = Step { ..each(wax, indigo, dry, boil), takes: 0s }
+  expect shop.add_cloth([step], 1, at(9h)) == 0
+  expect shop.cloths[0].latest_start() == at(9h)
+}
+
+test "a shop can have many dyes, and each can be mixed and dipped in" {
+  var shop = Workshop.new()
+  for dye in 0..300 {
+    expect shop.add_dye(indigo_dye) == dye
+    cloth = shop.add_cloth([Step { action: :dip(dye), takes: 15m }], 400, next_week)
+    shop.mix_bath(dye, at(0h))
+    shop.immerse(cloth, at(0h))
+    expect shop.fresh_bath(dye, at(0h))?.strength_left == 600
+  }
+}
+
 test "a cloth uses up strength as it goes in, and again for each further dip" {
   var shop = Workshop.new()
   _ = shop.add_dye(indigo_dye)

@@ -49,6 +49,8 @@ pub type Cloth {
   claim every method { (old @steps)[..old @done].is_prefix_of(@steps[..@done]) }
 
 pub fn Cloth.new(recipe: [Step], grams: u32, due: Moment) -> Cloth fails Refusal {
+  claim succeeds == is_workable(recipe, grams)
+
   claim if succeeds {
     result.steps == recipe and result.grams == grams and result.due == due and result.done == 0
   }
@@ -59,6 +61,11 @@ pub fn Cloth.new(recipe: [Step], grams: u32, due: Moment) -> Cloth fails Refusal
   if recipe.is_empty() { fail :empty_recipe }
   if recipe.any(step => step.takes < 0s) { fail :negative_time }
   Cloth { grams, due, steps: recipe }
+}
+
+// Any order of steps will do, and a step may take no time.
+pub spec fn is_workable(recipe: [Step], grams: Int) -> Bool {
+  grams > 0 and recipe.size > 0 and every step in recipe { step.takes >= 0s }
 }
 
 pub fn Cloth.next_action(self) -> Action? {

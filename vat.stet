@@ -19,6 +19,7 @@ pub type Vat { pub readonly dye: Dye, pub readonly bath: Bath? = none }
   claim every method { @dye == old @dye }
 
 pub fn Vat.new(dye: Dye) -> Vat fails Refusal {
+  claim succeeds == dye.is_usable()
   claim if succeeds { result.dye == dye and result.bath is none }
 
   if dye.strength == 0 or dye.worth_mixing > dye.strength or dye.stays_fresh <= 0s {
@@ -59,6 +60,11 @@ pub spec fn Vat.has_admitted(self, before: Vat, grams: Int, now: Moment) -> Bool
     and bath.stale_at == was.stale_at
     and bath.strength_left + grams == was.strength_left
     and @dye == before.dye
+}
+
+// Whether a bath of this dye could take some cloth, and a full one would be worth mixing.
+pub spec fn Dye.is_usable(self) -> Bool {
+  @strength > 0 and @stays_fresh > 0s and @worth_mixing <= @strength
 }
 
 // Whether there's such a dye, and a new bath of it could take the cloth.

@@ -28,3 +28,4 @@ test "a new bath gains nothing from the old one" {
 expect Vat.new(Dye { ..indigo_dye, strength: 0, worth_mixing: 0 }) fails :unusable_dye
 expect Vat.new(Dye { ..indigo_dye, worth_mixing: 1001 }) fails :unusable_dye
 expect Vat.new(Dye { ..indigo_dye, stays_fresh: 0s }) fails :unusable_dye
+expect Vat.new(Dye { strength: 1, worth_mixing: 1, stays_fresh: 1us }) succeeds
