@@ -33,6 +33,23 @@ pub type Workshop { cloths: List<Cloth> = [], vats: List<Vat> = [], is_raining: 
   }
   // Nothing else changes a bath, apart from mixing a new one.
   claim every method except [immerse, mix_bath] { (old @vats).is_prefix_of(@vats) }
+  // Nothing else adds a cloth or a dye, and each stays as it was described.
+  claim every method except [add_cloth] { @cloths.size == old @cloths.size }
+  claim every method except [add_dye] { @vats.size == old @vats.size }
+  claim every method {
+    every at, cloth in old @cloths {
+      at < @cloths.size and @cloths[at].grams == cloth.grams and @cloths[at].due == cloth.due
+    }
+  }
+  claim every method {
+    every at, vat in old @vats { at < @vats.size and @vats[at].dye == vat.dye }
+  }
+  // Reports about dyes and baths leave every cloth alone.
+  claim every method except [add_cloth, immerse, finish_step, approve_shade, add_dips] {
+    @cloths == old @cloths
+  }
+  // Only the shop says when rain begins or ends.
+  claim every method except [set_raining] { @is_raining == old @is_raining }
   // Only the dyer approves a shade.
   claim every method except [approve_shade] {
     every at, cloth in @cloths {
@@ -47,7 +64,11 @@ pub data Progress { steps: List<Step>, done: Int, need: Need }
 // and a larger number, such as INT64_MAX, would stop the call.
 export const no_deadline: Moment = Moment.epoch() + (1 << 59) * 1us
 
-export fn Workshop.new() -> Workshop { Workshop {} }
+export fn Workshop.new() -> Workshop {
+  claim result.cloths.is_empty() and result.vats.is_empty() and not result.is_raining
+
+  Workshop {}
+}
 
 // Adds a dye that recipes can use, and returns its number.
 export fn Workshop.add_dye(edit self, dye: Dye) -> Int fails Refusal {
@@ -150,14 +171,15 @@ export fn Workshop.finish_step(edit self, cloth: Int, step: Int) fails Refusal {
       and only_changed(@cloths, old @cloths, cloth)
   }
 
-  // A boil needs an approval and a dip needs a bath, and no approval outlasts either.
+  // A boil needs an approval and a dip needs a bath, and no approval outlasts either. Waxing and
+  // drying don't change a shade, so the dyer isn't asked about it again.
   claim if succeeds {
     match @cloths[cloth].steps[step].action {
       :boil => old @cloths[cloth].is_approved and not @cloths[cloth].is_approved
       :dip(_) => old @cloths[cloth].is_soaking
         and not @cloths[cloth].is_soaking
         and not @cloths[cloth].is_approved
-      :wax | :dry => true
+      :wax | :dry => @cloths[cloth].is_approved == old @cloths[cloth].is_approved
     }
   }
 

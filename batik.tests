@@ -71,6 +71,15 @@ test "a shop can have many dyes, and each can be mixed and dipped in" {
   }
 }
 
+test "mixing a bath doesn't end the rain" {
+  var shop = Workshop.new()
+  for _ in 0..5 { _ = shop.add_dye(indigo_dye) }
+  _ = shop.add_cloth([dry], 300, next_week)
+  shop.set_raining(true)
+  shop.mix_bath(each(0..5), at(0h))
+  expect numbers(shop.work_lists(at(0h)).waiting_for_sun) == [0]
+}
+
 test "a cloth uses up strength as it goes in, and again for each further dip" {
   var shop = Workshop.new()
   _ = shop.add_dye(indigo_dye)
