@@ -258,12 +258,28 @@ export fn Workshop.work_lists(self, now: Moment) -> WorkLists {
 
 // Returns a copy of a cloth's steps, and where it is in them.
 export fn Workshop.progress(self, cloth: Int) -> Progress fails Refusal {
+  claim if @cloths.get(cloth) is some(found) {
+    succeeds
+      and result.steps == found.steps
+      and result.done == found.done
+      and result.need == found.need()
+  } else {
+    fails :unknown_cloth
+  }
+
   found = @cloths.get(cloth) else fail :unknown_cloth
   Progress { steps: found.steps, done: found.done, need: found.need() }
 }
 
 // Returns a dye's bath, or none if it has no fresh one.
 export fn Workshop.fresh_bath(self, dye: Int, now: Moment) -> Bath? fails Refusal {
+  claim if @vats.get(dye) is some(vat) {
+    succeeds
+      and result == if vat.bath is some(bath) and now < bath.stale_at { vat.bath } else { none }
+  } else {
+    fails :unknown_dye
+  }
+
   found = @vats.get(dye) else fail :unknown_dye
   found.fresh_bath(now)
 }

@@ -11,6 +11,17 @@ test "each cloth has its own number and its own progress" {
   expect shop.progress(1) == Progress { steps: [wax], done: 0, need: :wax }
 }
 
+test "a cloth's progress says that it's soaking from when it goes in until it comes out" {
+  var shop = Workshop.new()
+  _ = shop.add_dye(indigo_dye)
+  _ = shop.add_cloth([indigo, dry], 300, next_week)
+  shop.mix_bath(0, at(0h))
+  shop.immerse(0, at(0h))
+  expect shop.progress(0) == Progress { steps: [indigo, dry], done: 0, need: :soak }
+  shop.finish_step(0, 0)
+  expect shop.progress(0) == Progress { steps: [indigo, dry], done: 1, need: :dry }
+}
+
 test "a number that isn't a cloth's is refused" {
   var shop = Workshop.new()
   _ = shop.add_cloth([wax], 300, next_week)
