@@ -76,6 +76,17 @@ fn fill(ready: [Job], strength: u32) -> (List<Job>, List<Job>) {
 
 pub spec fn Dips.all_jobs(self) -> [Job] { @into_fresh_bath + joined(@new_baths) + @waiting }
 
+pub spec fn Dips.has_a_bath_for(self, job: Job) -> Bool {
+  @into_fresh_bath.has(job) or @new_baths.any(batch => batch.has(job))
+}
+
+// Whether a waiting cloth reaches its latest start at `moment`, or a bath that has cloths listed
+// for it goes stale then.
+pub spec fn Dips.changes_at(self, vat: Vat, moment: Moment) -> Bool {
+  (any job in @waiting { job.latest_start == moment })
+    or (vat.bath is some(bath) and bath.stale_at == moment and @into_fresh_bath.size > 0)
+}
+
 pub spec fn Dips.overloads_no_bath(self, vat: Vat, now: Moment) -> Bool {
   fresh_bath_holds = if vat.bath is some(bath) and now < bath.stale_at {
     weight(@into_fresh_bath) <= bath.strength_left

@@ -6,7 +6,7 @@ must not panic
 
 import ./cloth { Cloth, Need, Step, is_workable }
 import ./jobs { by_urgency, job_for }
-import ./lists { WorkLists }
+import ./lists { WorkLists, is_first_change }
 import ./refusal { Refusal }
 import ./vat { Bath, Dye, Vat, can_take }
 
@@ -248,10 +248,19 @@ export fn Workshop.work_lists(self, now: Moment) -> WorkLists {
   // No cloth that's ready for a dip is made late by waiting for company.
   claim every number, cloth in @cloths {
     if cloth.need() is :dip(dye) and cloth.latest_start() <= now {
-      result.dips[dye].into_fresh_bath.has(job_for(number, cloth))
-        or result.dips[dye].new_baths.any(batch => batch.has(job_for(number, cloth)))
+      result.dips[dye].has_a_bath_for(job_for(number, cloth))
     }
   }
+
+  // A shop that sleeps until `changes_at` misses no cloth's latest start, and doesn't spin.
+  claim every number, cloth in @cloths {
+    if cloth.need() is :dip(dye) and not result.dips[dye].has_a_bath_for(job_for(number, cloth)) {
+      result.changes_at is some(change) and change <= cloth.latest_start()
+    }
+  }
+
+  claim if result.changes_at is some(change) { change > now }
+  claim is_first_change(result.changes_at, result.dips, @vats)
 
   WorkLists.new(by_urgency(@cloths), @vats, @is_raining, now)
 }

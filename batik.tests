@@ -192,3 +192,17 @@ test "the lists say when a bath goes stale, if any cloth is listed for it" {
   _ = shop.add_cloth([indigo], 100, next_week)
   expect shop.work_lists(at(1h)).changes_at == at(4h)
 }
+
+test "the lists give the first change of any dye, however many there are" {
+  var shop = Workshop.new()
+  first = each(0..5)
+  for dye in 0..5 {
+    _ = shop.add_dye(indigo_dye)
+    due = if dye == first { at(9h) } else { at(10h) }
+    _ = shop.add_cloth([Step { action: :dip(dye), takes: 1h }], 100, due)
+  }
+
+  expect shop.work_lists(at(0h)).changes_at == at(8h)
+  shop.mix_bath(each(0..5), at(0h))
+  expect shop.work_lists(at(0h)).changes_at == at(4h)
+}

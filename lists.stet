@@ -42,6 +42,7 @@ pub fn WorkLists.new(jobs: [Job], vats: [Vat], is_raining: Bool, now: Moment) ->
   }
 
   claim result.dips.size == vats.size
+  claim is_first_change(result.changes_at, result.dips, vats)
 
   claim every need: Need {
     need is :nothing or is_permutation(result.under(need), needing(jobs, need))
@@ -64,14 +65,42 @@ pub fn WorkLists.new(jobs: [Job], vats: [Vat], is_raining: Bool, now: Moment) ->
 
 fn next_change(dips: [Dips], vats: [Vat]) -> Moment? {
   require dips.size == vats.size
+  claim is_first_change(result, dips, vats)
 
   var changes = List<Moment>()
   for dye, vat in vats {
-    for job in dips[dye].waiting { changes.push(job.latest_start) }
+    invariant every moment: Moment {
+      changes.has(moment) == any done in 0..dye { dips[done].changes_at(vats[done], moment) }
+    }
+
+    spec earlier = changes
+    for at, job in dips[dye].waiting {
+      invariant every moment: Moment {
+        changes.has(moment)
+          == (earlier.has(moment)
+            or any seen in dips[dye].waiting[..at] { seen.latest_start == moment })
+      }
+
+      changes.push(job.latest_start)
+    }
+
     if vat.bath is some(bath) and not dips[dye].into_fresh_bath.is_empty() {
       changes.push(bath.stale_at)
     }
   }
 
   changes.min()
+}
+
+// Whether `change` is the first time at which any dye's plan changes, or none if none ever does.
+pub spec fn is_first_change(change: Moment?, dips: [Dips], vats: [Vat]) -> Bool {
+  dips.size == vats.size
+    and (every dye, vat in vats {
+      every moment: Moment {
+        if dips[dye].changes_at(vat, moment) { change is some(first) and first <= moment }
+      }
+    })
+    and if change is some(first) {
+      any dye, vat in vats { dips[dye].changes_at(vat, first) }
+    }
 }
