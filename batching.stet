@@ -1,6 +1,6 @@
 // Gathers the cloths that are ready for one dye into baths.
 
-import ./jobs { Job }
+import ./jobs { Job, are_by_urgency }
 import ./vat { Dye, Vat }
 
 // What to do with the cloths that are ready for one dye. Go through the fields in order, since
@@ -14,14 +14,15 @@ pub data Dips {
   waiting: List<Job>,
 }
 
-// `ready` has the most urgent cloth first.
 pub fn gather(ready: [Job], vat: Vat, now: Moment) -> Dips {
   proved require every job in ready { job.grams <= vat.dye.strength }
+  proved require are_by_urgency(ready)
   claim terminates
   claim is_permutation(result.all_jobs(), ready)
   claim result.overloads_no_bath(vat, now)
   claim result.keeps_nobody_waiting(vat, now)
   claim result.wastes_no_dye(vat, now)
+  claim result.is_by_urgency()
 
   var waiting = copy ready, into_fresh_bath = List<Job>(), new_baths = List<List<Job>>()
   if vat.fresh_bath(now) is some(bath) {
@@ -33,6 +34,7 @@ pub fn gather(ready: [Job], vat: Vat, now: Moment) -> Dips {
     invariant is_permutation(joined(new_baths) + waiting, beyond_fresh_bath)
     invariant every job in waiting { job.grams <= vat.dye.strength }
     invariant are_called_for(new_baths, demand_of(waiting, now), vat.dye, now)
+    invariant are_by_urgency(waiting) and every batch in new_baths { are_by_urgency(batch) }
     decreases waiting.size
 
     (batch, left_out) = fill(waiting, vat.dye.strength)
@@ -53,13 +55,16 @@ fn justifies_mixing(ready: [Job], dye: Dye, now: Moment) -> Bool {
 // Takes each cloth that still fits, in order, and returns those and the ones that were left out.
 // A tighter packing could save some dye, but only by passing over a cloth that's more urgent.
 fn fill(ready: [Job], strength: u32) -> (List<Job>, List<Job>) {
+  proved require are_by_urgency(ready)
   claim is_permutation(result.0 + result.1, ready)
+  claim are_by_urgency(result.0) and are_by_urgency(result.1)
   claim weight(result.0) <= strength
   claim every job in result.1 { weight(result.0) + job.grams > strength }
 
   var batch = List<Job>(), left_out = List<Job>(), strength_left = strength
   for at, job in ready {
     invariant is_permutation(batch + left_out, ready[..at])
+    invariant are_by_urgency(batch) and are_by_urgency(left_out)
 
     if job.grams <= strength_left {
       strength_left -= job.grams
@@ -75,6 +80,12 @@ fn fill(ready: [Job], strength: u32) -> (List<Job>, List<Job>) {
 // The rest of this file defines the terms that the claims use.
 
 pub spec fn Dips.all_jobs(self) -> [Job] { @into_fresh_bath + joined(@new_baths) + @waiting }
+
+pub spec fn Dips.is_by_urgency(self) -> Bool {
+  are_by_urgency(@into_fresh_bath)
+    and are_by_urgency(@waiting)
+    and every batch in @new_baths { are_by_urgency(batch) }
+}
 
 pub spec fn Dips.has_a_bath_for(self, job: Job) -> Bool {
   @into_fresh_bath.has(job) or @new_baths.any(batch => batch.has(job))

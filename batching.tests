@@ -15,9 +15,11 @@ fn vat_with(strength_left: u32) -> Vat {
   vat
 }
 
-// Writes a plan by weights, as "fresh bath | new baths | waiting".
+// Writes a plan by weights, as "fresh bath | new baths | waiting". The cloths are numbered in the
+// order given, so that ties are by urgency too.
 fn outline(ready: [Job], vat: Vat, now: Moment = at(1h)) -> Text {
-  dips = gather(ready, vat, now)
+  numbered = List.filled_by(ready.size, cloth => Job { ..ready[cloth], cloth })
+  dips = gather(numbered, vat, now)
   new_baths = dips.new_baths.map(batch => weights(batch)).join(", ")
   "{weights(dips.into_fresh_bath)} | {new_baths} | {weights(dips.waiting)}"
 }

@@ -236,6 +236,7 @@ export fn Workshop.work_lists(self, now: Moment) -> WorkLists {
     }
   }
 
+  claim result.is_by_urgency()
   claim every job in result.boil { @cloths[job.cloth].is_approved }
   claim if @is_raining { result.dry.is_empty() } else { result.waiting_for_sun.is_empty() }
 

@@ -36,8 +36,15 @@ pub fn by_urgency(cloths: [Cloth]) -> List<Job> {
     result.count_of(job_for(number, cloth)) == if cloth.need() is :nothing { 0 } else { 1 }
   }
 
+  claim are_by_urgency(result)
+
   var jobs = List<Job>()
   for number, cloth in cloths {
+    invariant every job in jobs { job.cloth < number }
+    invariant every later in 0..jobs.size {
+      every at in 0..later { jobs[at].cloth < jobs[later].cloth }
+    }
+
     if cloth.need() is not :nothing { jobs.push(job_for(number, cloth)) }
   }
 
@@ -45,4 +52,23 @@ pub fn by_urgency(cloths: [Cloth]) -> List<Job> {
   jobs
 }
 
-pub fn needing(jobs: [Job], need: Need) -> List<Job> { jobs.filter(job => job.need == need) }
+pub fn needing(jobs: [Job], need: Need) -> List<Job> {
+  claim every job: Job {
+    result.count_of(job) == if job.need == need { jobs.count_of(job) } else { 0 }
+  }
+
+  claim if are_by_urgency(jobs) { are_by_urgency(result) }
+
+  jobs.filter(job => job.need == need)
+}
+
+pub spec fn are_by_urgency(jobs: [Job]) -> Bool {
+  every later in 0..jobs.size {
+    every at in 0..later { jobs[at].is_ahead_of(jobs[later]) }
+  }
+}
+
+pub spec fn Job.is_ahead_of(self, other: Job) -> Bool {
+  @latest_start < other.latest_start
+    or (@latest_start == other.latest_start and @cloth < other.cloth)
+}

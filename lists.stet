@@ -2,7 +2,7 @@
 
 import ./batching { Dips, gather }
 import ./cloth { Need }
-import ./jobs { Job, needing }
+import ./jobs { Job, are_by_urgency, needing }
 import ./vat { Vat, can_take }
 
 // Each unfinished cloth is on exactly one list, and each list has the most urgent cloth first.
@@ -36,12 +36,24 @@ pub spec fn WorkLists.under(self, need: Need) -> [Job] {
   }
 }
 
+pub spec fn WorkLists.is_by_urgency(self) -> Bool {
+  are_by_urgency(@wax)
+    and are_by_urgency(@soak)
+    and are_by_urgency(@dry)
+    and are_by_urgency(@judge)
+    and are_by_urgency(@boil)
+    and are_by_urgency(@waiting_for_sun)
+    and every dips in @dips { dips.is_by_urgency() }
+}
+
 pub fn WorkLists.new(jobs: [Job], vats: [Vat], is_raining: Bool, now: Moment) -> WorkLists {
   proved require every job in jobs {
     if job.need is :dip(dye) { can_take(vats, dye, job.grams) }
   }
 
+  proved require are_by_urgency(jobs)
   claim result.dips.size == vats.size
+  claim result.is_by_urgency()
   claim is_first_change(result.changes_at, result.dips, vats)
 
   claim every need: Need {
