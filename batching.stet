@@ -23,6 +23,7 @@ pub fn gather(ready: [Job], vat: Vat, now: Moment) -> Dips {
   claim result.keeps_nobody_waiting(vat, now)
   claim result.wastes_no_dye(vat, now)
   claim result.is_by_urgency()
+  claim result.passes_nobody_over(vat, now)
 
   var waiting = copy ready, into_fresh_bath = List<Job>(), new_baths = List<List<Job>>()
   if vat.fresh_bath(now) is some(bath) {
@@ -35,6 +36,7 @@ pub fn gather(ready: [Job], vat: Vat, now: Moment) -> Dips {
     invariant every job in waiting { job.grams <= vat.dye.strength }
     invariant are_called_for(new_baths, demand_of(waiting, now), vat.dye, now)
     invariant are_by_urgency(waiting) and every batch in new_baths { are_by_urgency(batch) }
+    invariant are_filled_in_turn(new_baths, waiting, vat.dye)
     decreases waiting.size
 
     (batch, left_out) = fill(waiting, vat.dye.strength)
@@ -60,11 +62,13 @@ fn fill(ready: [Job], strength: u32) -> (List<Job>, List<Job>) {
   claim are_by_urgency(result.0) and are_by_urgency(result.1)
   claim weight(result.0) <= strength
   claim every job in result.1 { weight(result.0) + job.grams > strength }
+  claim is_filled_in_turn(result.0, result.1, strength)
 
   var batch = List<Job>(), left_out = List<Job>(), strength_left = strength
   for at, job in ready {
     invariant is_permutation(batch + left_out, ready[..at])
     invariant are_by_urgency(batch) and are_by_urgency(left_out)
+    invariant is_filled_in_turn(batch, left_out, strength)
 
     if job.grams <= strength_left {
       strength_left -= job.grams
@@ -125,6 +129,34 @@ pub spec fn Dips.wastes_no_dye(self, vat: Vat, now: Moment) -> Bool {
   }
 
   fresh_bath_is_full and are_called_for(@new_baths, demand_of(@waiting, now), vat.dye, now)
+}
+
+// No cloth loses its place in a bath to one that's less urgent.
+pub spec fn Dips.passes_nobody_over(self, vat: Vat, now: Moment) -> Bool {
+  fresh_bath_is_fair = if vat.bath is some(bath) and now < bath.stale_at {
+    is_filled_in_turn(@into_fresh_bath, joined(@new_baths) + @waiting, bath.strength_left)
+  } else {
+    true
+  }
+
+  fresh_bath_is_fair and are_filled_in_turn(@new_baths, @waiting, vat.dye)
+}
+
+spec fn are_filled_in_turn(batches: [List<Job>], waiting: [Job], dye: Dye) -> Bool {
+  every at, batch in batches {
+    is_filled_in_turn(batch, waiting, dye.strength) and every later in at + 1..batches.size {
+      is_filled_in_turn(batch, batches[later], dye.strength)
+    }
+  }
+}
+
+// Each cloth that's left out wouldn't fit even beside just the more urgent cloths of the batch.
+spec fn is_filled_in_turn(batch: [Job], left_out: [Job], strength: Int) -> Bool {
+  every job in left_out { weight_ahead_of(job, batch) + job.grams > strength }
+}
+
+spec fn weight_ahead_of(job: Job, batch: [Job]) -> Int {
+  batch.sum(other => if other.is_ahead_of(job) { other.grams } else { 0 })
 }
 
 // `later` stands for the cloth that's in none of `batches`.

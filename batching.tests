@@ -46,6 +46,11 @@ test "a light cloth uses the strength that's too little for a heavy one" {
   expect outline([job(500), job(300), job(100), job(1)], vat_with(400)) == "300 100 |  | 500 1"
 }
 
+test "an urgent cloth keeps its place, even if two others would fill the bath better" {
+  expect outline([job(700), job(500), job(500)], empty_vat()) == " | 700, 500 500 | "
+  expect outline([job(300), job(200), job(200)], vat_with(400)) == "300 |  | 200 200"
+}
+
 test "a late cloth that's too heavy for the fresh bath gets a new one" {
   expect outline([job(500, at(0h)), job(300)], vat_with(400)) == "300 | 500 | "
 }
