@@ -2,26 +2,38 @@
 // answers out of that, and it calls none of the library's code.
 
 import random
-import ../batik { Workshop }
+import ../batik { Progress, Workshop }
 import ../batching { Dips }
-import ../cloth { Need, Step }
+import ../cloth { Action, Need, Step }
 import ../jobs { Job }
 import ../lists { WorkLists }
-import ../samples { at, boil, dry, indigo, indigo_dye, soga, soga_dye, wax }
-
-const dyes = [indigo_dye, soga_dye]
+import ../samples { at }
+import ../vat { Bath, Dye }
 
 type Entry = went_in | finished(Step) | approved | too_pale
 type Piece { grams: u32, due: Moment, to_do: List<Step>, diary: List<Entry> = [] }
 type Tub { mixed_at: Moment, contents: List<u32> = [] }
-type Model { pieces: List<Piece> = [], tubs: List<Tub?> = [none, none], is_raining: Bool = false }
+
+type Model {
+  pieces: List<Piece> = [],
+  dyes: List<Dye> = [],
+  tubs: Map<Int, Tub> = Map(),
+  is_raining: Bool = false,
+}
+
+fn Piece.finished(self) -> List<Step> {
+  @diary.filter_map(entry => if entry is :finished(step) { some(step) } else { none })
+}
 
 fn Piece.steps_done(self) -> Int { @diary.count(entry => entry is :finished(_)) }
+
+fn Piece.is_next(self, action: Action) -> Bool { @to_do.first()?.action == action }
 
 fn Piece.is_approved(self) -> Bool {
   for entry in reverse @diary {
     if entry is :approved { return true }
-    if entry is :went_in | :too_pale or entry == :finished(boil) { return false }
+    if entry is :went_in | :too_pale { return false }
+    if entry is :finished(step) and step.action is :boil { return false }
   }
 
   false
@@ -34,9 +46,9 @@ fn Piece.round_to_judge(self) -> List<Step>? {
     if entry is :went_in { return none }
     :finished(step) = entry else continue
     round.insert(0, step)
-    if step == wax or step == boil { return none }
-    if step == dry { continue }
-    return if @to_do.first() == dry or @to_do.first() == step { none } else { round }
+    if step.action is :wax | :boil { return none }
+    if step.action is :dry { continue }
+    return if @is_next(:dry) or @is_next(step.action) { none } else { round }
   }
 
   none
@@ -44,7 +56,7 @@ fn Piece.round_to_judge(self) -> List<Step>? {
 
 fn Piece.need(self) -> Need {
   if @diary.last() == :went_in { return :soak }
-  must_be_seen = @round_to_judge() is not none or @to_do.first() == boil
+  must_be_seen = @round_to_judge() is not none or @is_next(:boil)
   if must_be_seen and not @is_approved() { return :judgment }
   next = @to_do.first() else return :nothing
   match next.action {
@@ -55,12 +67,21 @@ fn Piece.need(self) -> Need {
   }
 }
 
-// How many grams a dye's bath can still take.
-fn Model.room(self, dye: Int, now: Moment) -> Int {
-  tub = @tubs[dye] else return 0
-  if now - tub.mixed_at >= dyes[dye].stays_fresh { return 0 }
-  Int(dyes[dye].strength) - tub.contents.sum(grams => Int(grams))
+fn Piece.progress(self) -> Progress {
+  Progress { steps: @finished() + @to_do, done: @steps_done(), need: @need() }
 }
+
+fn Model.fresh_bath(self, dye: Int, now: Moment) -> Bath? {
+  tub = try @tubs.get(dye)
+  if now - tub.mixed_at >= @dyes[dye].stays_fresh { return none }
+  Bath {
+    strength_left: u32(@dyes[dye].strength - tub.contents.sum()),
+    stale_at: tub.mixed_at + @dyes[dye].stays_fresh,
+  }
+}
+
+// How many grams a dye's bath can still take.
+fn Model.room(self, dye: Int, now: Moment) -> Int { @fresh_bath(dye, now)?.strength_left else 0 }
 
 fn Model.jobs(self, need: Need) -> List<Job> {
   var jobs = List<Job>()
@@ -88,8 +109,10 @@ fn load(edit ready: List<Job>, room: Int) -> List<Job> {
 fn Model.dips(self, dye: Int, now: Moment) -> Dips {
   var waiting = @jobs(:dip(dye)), new_baths = List<List<Job>>()
   into_fresh_bath = load(edit waiting, @room(dye, now))
-  while total(waiting) >= dyes[dye].worth_mixing or waiting.any(job => now >= job.latest_start) {
-    new_baths.push(load(edit waiting, dyes[dye].strength))
+  while not waiting.is_empty() {
+    is_late = waiting.any(job => now >= job.latest_start)
+    if not is_late and total(waiting) < @dyes[dye].worth_mixing { break }
+    new_baths.push(load(edit waiting, @dyes[dye].strength))
   }
 
   Dips { into_fresh_bath, new_baths, waiting }
@@ -99,7 +122,7 @@ fn Model.dips(self, dye: Int, now: Moment) -> Dips {
 fn Model.lists(self, now: Moment) -> WorkLists {
   WorkLists {
     wax: @jobs(:wax),
-    dips: [@dips(0, now), @dips(1, now)],
+    dips: List.filled_by(@dyes.size, dye => @dips(dye, now)),
     soak: @jobs(:soak),
     dry: if @is_raining { [] } else { @jobs(:dry) },
     judge: @jobs(:judgment),
@@ -118,7 +141,7 @@ fn Model.hear(edit self, cloth: Int, report: Report, now: Moment) -> Bool {
     :immerse => {
       :dip(dye) = piece.need() else return false
       if piece.grams > @room(dye, now) { return false }
-      if edit @tubs[dye] is some(tub) { tub.contents.push(piece.grams) }
+      if edit @tubs.get(dye) is some(tub) { tub.contents.push(piece.grams) }
       piece.diary.push(:went_in)
     }
     :finish(step) => {
@@ -160,10 +183,24 @@ fn is_accepted(edit shop: Workshop, cloth: Int, report: Report, now: Moment) -> 
 }
 
 // Weights and times are round numbers, so that they often tie or land exactly on a limit.
-fn random_piece(edit rng: random.Rng, now: Moment) -> Piece {
-  steps = [wax, indigo, indigo, soga, dry, dry, boil]
+fn random_dye(edit rng: random.Rng) -> Dye {
+  hundreds = 8 + rng.below(5)
+  Dye {
+    strength: u32(100 * hundreds),
+    worth_mixing: u32(100 * rng.below(hundreds + 1)),
+    stays_fresh: 2h * (1 + rng.below(4)),
+  }
+}
+
+// A recipe favors one dye, so that it often has several dips in it that take different times.
+fn random_piece(edit rng: random.Rng, dye_count: Int, now: Moment) -> Piece {
+  main = Action.dip(rng.below(dye_count))
   var to_do = List<Step>()
-  for _ in 0..=rng.below(6) { to_do.push(steps[rng.below(steps.size)]) }
+  for _ in 0..=rng.below(6) {
+    actions = [Action.wax, main, main, :dip(rng.below(dye_count)), :dry, :dry, :boil]
+    to_do.push(Step { action: actions[rng.below(actions.size)], takes: 15m * rng.below(9) })
+  }
+
   Piece { grams: u32(100 + 100 * rng.below(8)), due: now + 15m * rng.below(100), to_do }
 }
 
@@ -177,19 +214,44 @@ fn random_report(edit rng: random.Rng, piece: Piece) -> Report {
   }
 }
 
+fn expect_agreement(shop: Workshop, model: Model, now: Moment) {
+  for cloth, piece in model.pieces { expect shop.progress(cloth) == piece.progress() }
+  for dye in 0..model.dyes.size {
+    expect shop.fresh_bath(dye, now) == model.fresh_bath(dye, now)
+  }
+
+  lists = shop.work_lists(now)
+  expected = model.lists(now)
+  expect WorkLists { ..lists, changes_at: none } == expected
+  if lists.changes_at is some(change) {
+    expect change > now
+    expect model.lists(change - 1us) == expected
+    expect model.lists(change) != expected
+  } else {
+    expect model.lists(now + 1000h) == expected
+  }
+}
+
 test "the library agrees with the model, through days of right and wrong reports" (seed: u64) {
   var rng = random.new(seed), shop = Workshop.new(), model = Model {}, now = at(0h)
-  for dye in dyes { _ = shop.add_dye(dye) }
+  dyes_wanted = 1 + rng.below(6)
 
-  for _ in 0..200 {
+  for _ in 0..300 {
+    // Some of the dyes arrive when the work is under way.
+    if model.dyes.is_empty() or (model.dyes.size < dyes_wanted and rng.below(8) == 0) {
+      dye = random_dye(edit rng)
+      expect shop.add_dye(dye) == model.dyes.size
+      model.dyes.push(dye)
+    }
+
     match rng.below(16) {
       0 => {
-        piece = random_piece(edit rng, now)
+        piece = random_piece(edit rng, model.dyes.size, now)
         expect shop.add_cloth(piece.to_do, piece.grams, piece.due) == model.pieces.size
         model.pieces.push(piece)
       }
       1 => {
-        dye = rng.below(2)
+        dye = rng.below(model.dyes.size)
         shop.mix_bath(dye, now)
         model.tubs[dye] = Tub { mixed_at: now }
       }
@@ -206,15 +268,6 @@ test "the library agrees with the model, through days of right and wrong reports
       }
     }
 
-    lists = shop.work_lists(now)
-    expected = model.lists(now)
-    expect WorkLists { ..lists, changes_at: none } == expected
-    if lists.changes_at is some(change) {
-      expect change > now
-      expect model.lists(change - 1us) == expected
-      expect model.lists(change) != expected
-    } else {
-      expect model.lists(now + 1000h) == expected
-    }
+    expect_agreement(shop, model, now)
   }
 }
