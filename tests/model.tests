@@ -7,6 +7,7 @@ import ../batching { Dips }
 import ../cloth { Action, Need, Step }
 import ../jobs { Job }
 import ../lists { WorkLists }
+import ../refusal { Refusal }
 import ../samples { at }
 import ../vat { Bath, Dye }
 
@@ -134,40 +135,41 @@ fn Model.lists(self, now: Moment) -> WorkLists {
 
 type Report = immerse | finish(Int) | approve | add_dips(u8)
 
-// Returns whether the report is accepted.
-fn Model.hear(edit self, cloth: Int, report: Report, now: Moment) -> Bool {
+// Returns why the report is refused, or none if it's accepted.
+fn Model.hear(edit self, cloth: Int, report: Report, now: Moment) -> Refusal? {
   var piece = @pieces[cloth]
   match report {
     :immerse => {
-      :dip(dye) = piece.need() else return false
-      if piece.grams > @room(dye, now) { return false }
+      if piece.need() is :judgment { return :not_approved }
+      :dip(dye) = piece.need() else return :out_of_order
+      if @fresh_bath(dye, now) is none { return :no_fresh_bath }
+      if piece.grams > @room(dye, now) { return :bath_too_weak }
       if edit @tubs.get(dye) is some(tub) { tub.contents.push(piece.grams) }
       piece.diary.push(:went_in)
     }
     :finish(step) => {
-      if step != piece.steps_done() or piece.need() is :dip(_) | :judgment | :nothing {
-        return false
-      }
-
+      if step != piece.steps_done() or piece.to_do.is_empty() { return :out_of_order }
+      if piece.need() is :judgment { return :not_approved }
+      if piece.need() is :dip(_) { return :not_immersed }
       piece.diary.push(:finished(piece.to_do.remove(0)))
     }
     :approve => {
-      if piece.need() is not :judgment { return false }
+      if piece.need() is not :judgment { return :nothing_to_judge }
       piece.diary.push(:approved)
     }
     :add_dips(count) => {
-      round = piece.round_to_judge() else return false
-      if count == 0 { return false }
+      if count == 0 { return :no_dips }
+      round = piece.round_to_judge() else return :nothing_to_judge
       for _ in 0..count { piece.to_do = round + piece.to_do }
       piece.diary.push(:too_pale)
     }
   }
 
   @pieces[cloth] = piece
-  true
+  none
 }
 
-fn is_accepted(edit shop: Workshop, cloth: Int, report: Report, now: Moment) -> Bool {
+fn refusal_of(edit shop: Workshop, cloth: Int, report: Report, now: Moment) -> Refusal? {
   {
     match report {
       :immerse => shop.immerse(cloth, now)
@@ -175,11 +177,11 @@ fn is_accepted(edit shop: Workshop, cloth: Int, report: Report, now: Moment) -> 
       :approve => shop.approve_shade(cloth)
       :add_dips(count) => shop.add_dips(cloth, count)
     }
-  } catch _ {
-    return false
+  } catch refusal {
+    return refusal
   }
 
-  true
+  none
 }
 
 // Weights and times are round numbers, so that they often tie or land exactly on a limit.
@@ -208,7 +210,7 @@ fn random_report(edit rng: random.Rng, piece: Piece) -> Report {
   match rng.below(8) {
     0 | 1 => :immerse
     2 | 3 | 4 => :finish(piece.steps_done())
-    5 => :finish(piece.steps_done() + rng.below(3) - 1)
+    5 => :finish(piece.steps_done() + rng.below(7) - 3)
     6 => :approve
     else => :add_dips(u8(rng.below(3)))
   }
@@ -264,7 +266,7 @@ test "the library agrees with the model, through days of right and wrong reports
         if model.pieces.is_empty() { continue }
         cloth = rng.below(model.pieces.size)
         report = random_report(edit rng, model.pieces[cloth])
-        expect is_accepted(edit shop, cloth, report, now) == model.hear(cloth, report, now)
+        expect refusal_of(edit shop, cloth, report, now) == model.hear(cloth, report, now)
       }
     }
 
