@@ -225,6 +225,8 @@ export fn Workshop.set_raining(edit self, is_raining: Bool) {
 
 // Returns what to do next. Asking changes nothing.
 export fn Workshop.work_lists(self, now: Moment) -> WorkLists {
+  claim terminates
+
   // Each unfinished cloth is listed once, under what it needs, and nothing else is listed.
   claim every number, cloth in @cloths {
     cloth.need() is :nothing or result.under(cloth.need()).count_of(job_for(number, cloth)) == 1

@@ -1,22 +1,38 @@
 // Waiting for a fuller batch must never be what makes a cloth late.
 
 import ../batik { Workshop, no_deadline }
-import ../cloth { Step }
+import ../cloth { Action, Step }
 import ../jobs { Job }
-import ../samples { at, boil, dry, indigo, indigo_dye, soga, soga_dye, wax }
+import ../samples { at, indigo, indigo_dye, soga_dye }
+import ../vat { Dye }
+
+// The third dye is only mixed for a full bath, and barely lasts. The fourth is mixed for anything.
+const dyes = [
+  indigo_dye,
+  soga_dye,
+  Dye { strength: 800, worth_mixing: 800, stays_fresh: 1us },
+  Dye { strength: 2000, worth_mixing: 0, stays_fresh: 1h },
+]
 
 type Grams = u32 where 1 <= it <= 800
-type Kind = waxing | blue | brown | drying | boiling
+type Kind = waxing | blue | brown | red | yellow | drying | boiling
+type Task { kind: Kind, minutes: u8 }
 
 // `spare_minutes` is how much longer the cloth is given than its steps take.
-type Order { first: Kind, rest: List<Kind>, grams: Grams, spare_minutes: u8 }
+type Order { first: Task, rest: List<Task>, grams: Grams, spare_minutes: u8 }
 
-table step_of(kind: Kind) -> Step {
-  :waxing  => wax
-  :blue    => indigo
-  :brown   => soga
-  :drying  => dry
-  :boiling => boil
+table action_of(kind: Kind) -> Action {
+  :waxing  => :wax
+  :blue    => :dip(0)
+  :brown   => :dip(1)
+  :red     => :dip(2)
+  :yellow  => :dip(3)
+  :drying  => :dry
+  :boiling => :boil
+}
+
+fn step_of(task: Task) -> Step {
+  Step { action: action_of(task.kind), takes: Int(task.minutes) * 1m }
 }
 
 // A workshop with hands enough to begin all that's listed at once, and a dyer who's easy to please.
@@ -53,7 +69,7 @@ fn Crew.next_event(self) -> Moment? {
 
 test "a crew that follows the lists is never refused, and is never late" (orders: List<Order>) {
   var crew = Crew { shop: Workshop.new(), now: at(0h) }, dues = List<Moment>()
-  for dye in [indigo_dye, soga_dye] { _ = crew.shop.add_dye(dye) }
+  for dye in dyes { _ = crew.shop.add_dye(dye) }
   for order in orders {
     recipe = [step_of(order.first)] + order.rest.map(step_of)
     due = at(recipe.sum(step => step.takes.seconds()) * 1s + Int(order.spare_minutes) * 1m)
