@@ -97,6 +97,74 @@ static void test_a_lone_cloth_waits_until_its_latest_start(void) {
   batik_drop_WorkLists(&lists);
 }
 
+static void test_each_dye_has_its_own_bath_and_list(void) {
+  batik_Workshop shop;
+  batik_Workshop_new(&shop);
+  for (int64_t dye = 0; dye < 4; dye++) {
+    CHECK(number(batik_Workshop_add_dye(&shop, &indigo)) == dye);
+    batik_Step steps[] = {dip(dye)};
+    CHECK(number(batik_Workshop_add_cloth(&shop, RECIPE(steps), 200, MINUTES(100 - dye))) == dye);
+  }
+
+  ACCEPTED(batik_Workshop_mix_bath(&shop, 3, MINUTES(0)));
+  ACCEPTED(batik_Workshop_immerse(&shop, 3, MINUTES(0)));
+  batik_BathOrNoneOrRefusal bath = batik_Workshop_fresh_bath(&shop, 3, MINUTES(0));
+  CHECK(bath.kind == batik_BathOrNoneOrRefusal_ok && bath.ok.is_some);
+  CHECK(bath.ok.value.strength_left == 800 && bath.ok.value.stale_at == MINUTES(240));
+  bath = batik_Workshop_fresh_bath(&shop, 2, MINUTES(0));
+  CHECK(bath.kind == batik_BathOrNoneOrRefusal_ok && !bath.ok.is_some);
+
+  batik_WorkLists lists = batik_Workshop_work_lists(&shop, MINUTES(0));
+  CHECK(lists.soak.size == 1 && lists.soak.data[0].need.kind == batik_Need_soak);
+  CHECK(lists.dips.size == 4 && lists.dips.data[2].waiting.size == 1);
+  CHECK(lists.changes_at.is_some && lists.changes_at.value == MINUTES(100 - 2 - 15));
+  batik_drop_WorkLists(&lists);
+  batik_drop_Workshop(&shop);
+}
+
+#define LAST_TIME (INT64_C(1) << 59)
+#define LONGEST_DURATION (INT64_C(1) << 60)
+
+static void test_the_furthest_times_do_not_wrap_around(void) {
+  batik_Workshop shop;
+  batik_Workshop_new(&shop);
+  batik_Dye lasting = {.strength = 1000, .worth_mixing = 600, .stays_fresh = LONGEST_DURATION};
+  batik_Step endless = dip(number(batik_Workshop_add_dye(&shop, &lasting)));
+  endless.takes = LONGEST_DURATION;
+  batik_Step steps[] = {endless, endless};
+  int64_t cloth = number(batik_Workshop_add_cloth(&shop, RECIPE(steps), 200, -LAST_TIME));
+
+  batik_WorkLists lists = batik_Workshop_work_lists(&shop, -LAST_TIME);
+  CHECK(lists.dips.data[0].new_baths.size == 1);
+  batik_drop_WorkLists(&lists);
+
+  ACCEPTED(batik_Workshop_mix_bath(&shop, 0, LAST_TIME - 1));
+  ACCEPTED(batik_Workshop_immerse(&shop, cloth, LAST_TIME - 1));
+  batik_drop_Workshop(&shop);
+}
+
+// The proofs assume that arguments are in range, so any others mustn't reach the library's code.
+static bool stops_add_cloth(batik_Step step, batik_Moment due) {
+  batik_Heap heap = {0};
+  batik_Workshop shop;
+  CHECK(batik_TRY(&heap, batik_Workshop_new(&shop)) == batik_RETURNED);
+  batik_StepSlice recipe = {&step, 1};
+  if (batik_TRY(&heap, batik_Workshop_add_cloth(&shop, recipe, 300, due)) != batik_RETURNED) {
+    return true;
+  }
+
+  CHECK(batik_TRY(&heap, batik_drop_Workshop(&shop)) == batik_RETURNED);
+  return false;
+}
+
+static void test_an_argument_out_of_range_stops_the_call(void) {
+  CHECK(!stops_add_cloth(wax, LAST_TIME));
+  CHECK(stops_add_cloth(wax, LAST_TIME + 1));
+  CHECK(stops_add_cloth(wax, -LAST_TIME - 1));
+  CHECK(stops_add_cloth((batik_Step){.action = wax.action, .takes = LONGEST_DURATION + 1}, 0));
+  CHECK(stops_add_cloth((batik_Step){.action = {.kind = 99}}, 0));
+}
+
 static void test_a_refusal_has_a_message(void) {
   const char *expected = "the recipe has no steps";
   batik_Str message = batik_message(batik_Refusal_empty_recipe);
@@ -107,6 +175,9 @@ int main(void) {
   test_steps_keep_their_order();
   test_a_pale_cloth_is_dipped_again_before_its_boil();
   test_a_lone_cloth_waits_until_its_latest_start();
+  test_each_dye_has_its_own_bath_and_list();
+  test_the_furthest_times_do_not_wrap_around();
+  test_an_argument_out_of_range_stops_the_call();
   test_a_refusal_has_a_message();
   puts("The C tests passed.");
 }
