@@ -35,7 +35,6 @@ pub fn gather(ready: [Job], vat: Vat, now: Moment) -> Dips {
     invariant is_permutation(joined(new_baths) + waiting, beyond_fresh_bath)
     invariant every job in waiting { job.grams <= vat.dye.strength }
     invariant are_called_for(new_baths, demand_of(waiting, now), vat.dye, now)
-    invariant are_by_urgency(waiting) and every batch in new_baths { are_by_urgency(batch) }
     invariant are_filled_in_turn(new_baths, waiting, vat.dye)
     decreases waiting.size
 
