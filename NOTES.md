@@ -6,6 +6,7 @@
 - **May the library ask for more reports than the spec lists?** It needs two: that a bath was mixed, which starts its freshness, and that a cloth went in, which uses up strength. If strength were only counted when a dip was finished, it could be promised to a second cloth while the first was soaking.
 - **What does rain stop?** Only drying. Dips go on, since a bath goes stale whatever the weather.
 - **When is a shade judged?** Once for each color, when its dips and drying are over, and not only before the boil. After that, wax or the next color covers it, and it can't be deepened.
+- **What if the shop's clock is set back?** The library believes the time that each call gives, and remembers none. So a bath that had gone stale counts as fresh again. Refusing earlier times would instead let one wrong time in the future stop all dips.
 
 ## Rules that must always hold
 1. A cloth's steps are done in its recipe's order. None is skipped or counted twice, and further dips are the only thing that's ever added.
@@ -18,8 +19,11 @@
 
 ## Other rules
 - Any order of steps is a valid recipe. Every boil needs an approval of its own, even on a cloth that was never dipped.
+- A recipe needs at least one step. A step may take no time, but not less.
+- Dips in one dye make one shade, however long each takes, as long as there's only drying between them.
 - A further dip repeats the cloth's latest dip and the drying that followed it, with the same times.
 - The dyer may take back an approval by asking for further dips, until the cloth goes on to another step. That reopens a finished cloth whose recipe ended with a dip or its drying.
+- A dye is refused if it has no strength, is never fresh, or needs more cloth to be worth mixing than a bath can take. There's no limit on the number of dyes.
 - Each dye has one bath at a time. Mixing is accepted even if no list called for it, and what was left of the old bath is lost.
 - A bath only has to be fresh when a cloth goes in. The dip may end after the bath has gone stale or been replaced.
 - A cloth is refused if it weighs nothing, or more than a new bath of one of its dyes can take, since it would wait forever.

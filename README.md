@@ -66,7 +66,7 @@ Each name below begins with `batik_Workshop_`, and out/batik.h has the details.
 | `progress`, `fresh_bath` | To show one cloth's steps, or what's left of a bath |
 
 - A refused call returns its reason, and `batik_message` puts that in words.
-- Weights are grams of dry cloth. Times are microseconds, from any starting point. A time beyond ±2⁵⁹, a duration beyond ±2⁶⁰ or an action of no known kind aborts the process, as does running out of memory, unless the call is inside `batik_TRY`.
+- Weights are grams of dry cloth. Times are microseconds, from any starting point. A time beyond ±2⁵⁹, a duration beyond ±2⁶⁰ or an action of no known kind aborts the process, as does running out of memory, unless the call is inside `batik_TRY`. Even then, don't use that workshop again.
 - Free lists with `batik_drop_WorkLists`, and a cloth's progress with `batik_drop_Progress`. Nothing else may use a workshop while a report is being made to it.
 - Nothing is saved. To survive a restart, log the accepted reports and make them again.
 - Planning takes about 1 ms for 1,000 cloths. Its time grows with the number of ready cloths times the number of baths that they need, so 10,000 that each need a bath take about 0.1 s.
@@ -74,18 +74,30 @@ Each name below begins with `batik_Workshop_`, and out/batik.h has the details.
 [NOTES.md](NOTES.md) has the decisions that were made where the spec is silent.
 
 ## What's proved
-For any series of calls:
+For any series of calls, with any number of cloths and dyes:
 - **Steps keep their order.** Only a cloth's next step can be finished, and only once. Its steps change only when the dyer asks for dips, which puts exactly that many repeats of its latest dip and drying ahead of the rest.
-- **Nothing is boiled, or listed for boiling, without approval.** Only `approve_shade` gives one, and it's lost at a dip, a request for dips or a boil.
+- **Each color is judged when it's complete, and not before.** That's when the cloth has at most been dried since a dip, and its next step is neither drying nor a dip in the same dye. Until it's approved, the cloth isn't waxed, dipped in another dye or counted as finished. Further dips can be asked for at just those times.
+- **Nothing is boiled, or listed for boiling, without approval.** Only `approve_shade` gives one. It's lost at a dip, a request for dips or a boil, and kept through waxing and drying.
 - **A bath is never overloaded.** A ready cloth is let in exactly when the bath is fresh and has the strength for it, and the bath loses exactly that much. No dip is finished without that. Each listed batch fits its bath too.
 - **A cloth at its latest starting time stops waiting.** If it's ready for a dip, it's listed for a bath. That time is when it's due, less what its remaining steps take.
+- **A shop that sleeps until `changes_at` misses no waiting cloth's latest start.** It's the first time at which one is reached, or at which a bath that has cloths listed for it goes stale, and it's always in the future.
 - **Baths are called for when they're justified, and only then.** A fresh bath is used until no ready cloth fits. Each new one needs enough ready cloth, or a cloth that can't wait, and the cloths that are left waiting are too few for another.
-- **Each unfinished cloth is on exactly one list,** under what it needs. None is listed for drying in the rain.
-- **A refused report changes nothing,** and no call panics on arguments that are within the ranges above.
+- **Urgent cloths come first.** Each list and batch is in order of latest start, and then of when the cloths were added. A cloth is left out of a bath only if it wouldn't fit beside the more urgent ones in it.
+- **Each unfinished cloth is on exactly one list,** under what it needs. Drying is held exactly while it rains.
+- **Every valid report is accepted, and no other.** That includes dyes, recipes and new baths, by the rules in NOTES.md.
+- **A report changes only what it's about, and a refused one changes nothing.** So only `set_raining` begins or ends the rain.
+- **`progress` and `fresh_bath` tell the truth.** They give the same steps, needs and baths that the rules above go by.
+- **No call panics** on arguments that are within the ranges above, and planning always ends.
+
+The proofs stop at the C interface, whose code Stet generates. They don't cover running out of memory or how long a call takes, and they take the shop's reports and its clock on trust.
+
+## What's checked at run time
+- That the times, durations and actions that come from C are within the ranges above.
 
 ## What's only tested
-- That the dyer is also asked before wax or another color covers a shade, and when further dips may be asked for.
-- The order of the lists, which cloths share a bath, and `changes_at`. These and the above are compared with a slow model, over random days of right and wrong reports.
-- Which dyes and recipes are refused, and the reason that each refusal gives.
-- That a crew with hands to spare, which follows the lists, finishes every cloth on time if there's no rain and no further dip. The library doesn't know how many people or tubs there are.
+- The reason that a refused report gives, and its message.
+- That the lists stay just the same until `changes_at`, and do differ then.
+- That a crew with hands to spare, which follows the lists, is never refused, and finishes every cloth on time if there's no rain and no further dip. The library doesn't know how many people or tubs there are.
 - The C interface and the C programs. test/hosts.sh runs the C tests and the shop under the address and undefined-behavior sanitizers.
+
+tests/model.tests also compares the library with a slow model that shares none of its code, over random days of right and wrong reports with up to six dyes.
