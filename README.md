@@ -76,7 +76,7 @@ Each name below begins with `batik_Workshop_`, and out/batik.h has the details.
 ## What's proved
 For any series of calls, with any number of cloths and dyes:
 - **Steps keep their order.** Only a cloth's next step can be finished, and only once. Its steps change only when the dyer asks for dips, which puts exactly that many repeats of its latest dip and drying ahead of the rest.
-- **Each color is judged when it's complete, and not before.** That's when the cloth has at most been dried since a dip, and its next step is neither drying nor a dip in the same dye. Until it's approved, the cloth isn't waxed, dipped in another dye or counted as finished. Further dips can be asked for at just those times.
+- **Each color is judged when it's complete, and not before.** That's when the cloth has at most been dried since a dip, and its next step is neither drying nor a dip in the same dye. Until it's approved, the cloth isn't waxed, dipped in another dye or counted as finished. Further dips can be asked for exactly while a color is complete, approved or not.
 - **Nothing is boiled, or listed for boiling, without approval.** Only `approve_shade` gives one. It's lost at a dip, a request for dips or a boil, and kept through waxing and drying.
 - **A bath is never overloaded.** A ready cloth is let in exactly when the bath is fresh and has the strength for it, and the bath loses exactly that much. No dip is finished without that. Each listed batch fits its bath too.
 - **A cloth at its latest starting time stops waiting.** If it's ready for a dip, it's listed for a bath. That time is when it's due, less what its remaining steps take.
