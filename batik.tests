@@ -173,6 +173,21 @@ test "cloths share a bath only with those that need the same dye now" {
   expect dips[1].new_baths.is_empty() and numbers(dips[1].waiting) == [1]
 }
 
+test "a scarf that can wait gets no bath of its own because a heavy kain is ready" {
+  var shop = Workshop.new()
+  _ = shop.add_dye(indigo_dye)
+  scarf = shop.add_cloth([indigo], 100, next_week)
+  kain = shop.add_cloth([indigo], 950, next_week)
+  planned = shop.work_lists(at(0h)).dips[0]
+  expect planned.new_baths.map(batch => numbers(batch)) == [[kain]]
+  expect numbers(planned.waiting) == [scarf]
+
+  // Nor does it take the kain's bath once that's mixed.
+  shop.mix_bath(0, at(0h))
+  mixed = shop.work_lists(at(0h)).dips[0]
+  expect numbers(mixed.into_fresh_bath) == [kain] and mixed.new_baths.is_empty()
+}
+
 test "the lists say when a waiting cloth will stop waiting" {
   var shop = Workshop.new()
   _ = shop.add_dye(indigo_dye)
