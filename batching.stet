@@ -22,6 +22,7 @@ pub fn gather(ready: [Job], vat: Vat, now: Moment) -> Dips {
   claim result.overloads_no_bath(vat, now)
   claim result.keeps_nobody_waiting(vat, now)
   claim result.wastes_no_dye(vat, now)
+  claim result.mixes_no_scant_bath(vat.dye, now)
   claim result.is_by_urgency()
   claim result.passes_nobody_over(vat, now)
 
@@ -128,6 +129,14 @@ pub spec fn Dips.wastes_no_dye(self, vat: Vat, now: Moment) -> Bool {
   }
 
   fresh_bath_is_full and are_called_for(@new_baths, demand_of(@waiting, now), vat.dye, now)
+}
+
+// What goes into each new bath is worth mixing for, or includes a cloth that can't wait, or at
+// least uses most of its strength. Cloths that are too heavy to share a bath can do no better.
+pub spec fn Dips.mixes_no_scant_bath(self, dye: Dye, now: Moment) -> Bool {
+  every batch in @new_baths {
+    weight(batch) >= dye.worth_mixing or has_late(batch, now) or 2 * weight(batch) > dye.strength
+  }
 }
 
 // No cloth loses its place in a bath to one that's less urgent.
