@@ -3,6 +3,7 @@
 ## Open questions about the spec
 - **Where does a cloth's latest starting time come from?** A recipe can have several dips, so one fixed time wouldn't fit them all. The shop gives a due time and how long each step takes, and the latest starting time is the due time less all the steps that are left.
 - **How are strength and "enough cloths" measured?** Both are in grams of dry cloth, since a shawl uses less dye than a long kain. The shop sets both for each dye.
+- **May a bath be mixed for less than `worth_mixing`, with no cloth late?** It may, if enough is ready and the batch uses more than half of its strength. With a strength of 1000 g and a `worth_mixing` of 600 g, cloths of 550 g and 950 g get a bath each. Being strict would save some dye, but any number of 550 g cloths would then wait until each one's latest start.
 - **May the library ask for more reports than the spec lists?** It needs two: that a bath was mixed, which starts its freshness, and that a cloth went in, which uses up strength. If strength were only counted when a dip was finished, it could be promised to a second cloth while the first was soaking.
 - **What does rain stop?** Only drying. Dips go on, since a bath goes stale whatever the weather.
 - **When is a shade judged?** Once for each color, when its dips and drying are over, and not only before the boil. After that, wax or the next color covers it, and it can't be deepened.
@@ -13,7 +14,7 @@
 2. No wax is boiled off until the dyer has approved the shade that the cloth has now.
 3. A bath never takes more cloth than its remaining strength allows, and takes none once it's stale.
 4. A cloth at its latest starting time never waits for a fuller batch.
-5. Dye isn't wasted: a bath is only called for when enough cloth is ready for it, or a cloth can't wait.
+5. Dye isn't wasted: a bath is only called for when enough cloth is ready for it, or a cloth can't wait. Unless one in it can't wait, its batch weighs at least `worth_mixing` or uses more than half of its strength.
 6. No cloth is forgotten: each unfinished one is on exactly one work list.
 7. A report that's refused changes nothing.
 
@@ -30,6 +31,6 @@
 - A finished drying is accepted while it rains, since the cloth may have dried under a roof.
 - Cloths with the same latest starting time are listed in the order they were added.
 - A bath that's fresh takes any ready cloth that fits, however little. A new one is called for only if the cloth that's left over justifies it.
-- It's the weight that's ready that justifies a bath, and not the weight that fits in it. So two cloths that are too heavy to share a bath can bring on one that's lighter than `worth_mixing`.
 - A bath is filled in order of urgency. A lighter cloth goes ahead only where a heavier one wouldn't fit.
+- If that would leave a bath at most half used, and with less than `worth_mixing`, the most urgent cloth that was shut out and would fit by itself goes in first. That isn't done if a cloth at its latest starting time would then be left out.
 - The lists are advice on batching: any ready cloth may go into a fresh bath that has the strength for it.

@@ -80,9 +80,10 @@ For any series of calls, with any number of cloths and dyes:
 - **Nothing is boiled, or listed for boiling, without approval.** Only `approve_shade` gives one. It's lost at a dip, a request for dips or a boil, and kept through waxing and drying.
 - **A bath is never overloaded.** A ready cloth is let in exactly when the bath is fresh and has the strength for it, and the bath loses exactly that much. No dip is finished without that. Each listed batch fits its bath too.
 - **A cloth at its latest starting time stops waiting.** If it's ready for a dip, it's listed for a bath. That time is when it's due, less what its remaining steps take.
-- **A shop that sleeps until `changes_at` misses no waiting cloth's latest start.** It's the first time at which one is reached, or at which a bath that has cloths listed for it goes stale, and it's always in the future.
+- **A shop that sleeps until `changes_at` misses no waiting cloth's latest start.** Nor does it sleep past the time when a bath that has cloths listed for it goes stale. That time is always in the future.
 - **Baths are called for when they're justified, and only then.** A fresh bath is used until no ready cloth fits. Each new one needs enough ready cloth, or a cloth that can't wait, and the cloths that are left waiting are too few for another.
-- **Urgent cloths come first.** Each list and batch is in order of latest start, and then of when the cloths were added. A cloth is left out of a bath only if it wouldn't fit beside the more urgent ones in it.
+- **No bath is called for a little cloth that could wait.** Each new batch weighs at least `worth_mixing`, or has a cloth that can't wait, or uses more than half of the bath's strength. So it can still be lighter than `worth_mixing`.
+- **Urgent cloths come first.** Each list and batch is in order of latest start, and then of when the cloths were added. A cloth is left out of a bath only if it wouldn't fit beside the more urgent ones in it, with one exception. A light cloth that can still wait may give way to one that weighs more than half of what a bath can take.
 - **Each unfinished cloth is on exactly one list,** under what it needs. Drying is held exactly while it rains.
 - **Every valid report is accepted, and no other.** That includes dyes, recipes and new baths, by the rules in NOTES.md.
 - **A report changes only what it's about, and a refused one changes nothing.** So only `set_raining` begins or ends the rain.
@@ -96,6 +97,7 @@ The proofs stop at the C interface, whose code Stet generates. They don't cover 
 
 ## What's only tested
 - The reason that a refused report gives, and its message.
+- Just when a light cloth gives way, and that asking again after each report doesn't leave the bath with too little in it after all.
 - That the lists stay just the same until `changes_at`, and do differ then.
 - That a crew with hands to spare, which follows the lists, is never refused, and finishes every cloth on time if there's no rain and no further dip. The library doesn't know how many people or tubs there are.
 - The C interface and the C programs. test/hosts.sh runs the C tests and the shop under the address and undefined-behavior sanitizers.

@@ -12,6 +12,9 @@ pub data Dips {
   new_baths: List<List<Job>>,
   // These are waiting for a fuller batch.
   waiting: List<Job>,
+  // If a heavy cloth has been put ahead of more urgent ones, so as not to waste a bath, this is
+  // when it loses that place. The lists' `changes_at` allows for it.
+  reordered_until: Moment?,
 }
 
 pub fn gather(ready: [Job], vat: Vat, now: Moment) -> Dips {
@@ -25,10 +28,12 @@ pub fn gather(ready: [Job], vat: Vat, now: Moment) -> Dips {
   claim result.mixes_no_scant_bath(vat.dye, now)
   claim result.is_by_urgency()
   claim result.passes_nobody_over(vat, now)
+  claim if result.reordered_until is some(until) { until > now }
 
   var waiting = copy ready, into_fresh_bath = List<Job>(), new_baths = List<List<Job>>()
+  var reordered_until: Moment? = none
   if vat.fresh_bath(now) is some(bath) {
-    (into_fresh_bath, waiting) = fill(waiting, bath.strength_left)
+    (into_fresh_bath, waiting, reordered_until) = load(waiting, bath.strength_left, vat.dye, now)
   }
 
   spec beyond_fresh_bath = waiting
@@ -36,15 +41,18 @@ pub fn gather(ready: [Job], vat: Vat, now: Moment) -> Dips {
     invariant is_permutation(joined(new_baths) + waiting, beyond_fresh_bath)
     invariant every job in waiting { job.grams <= vat.dye.strength }
     invariant are_called_for(new_baths, demand_of(waiting, now), vat.dye, now)
-    invariant are_filled_in_turn(new_baths, waiting, vat.dye)
+    invariant are_filled_fairly(new_baths, waiting, vat.dye, now)
     decreases waiting.size
 
-    (batch, left_out) = fill(waiting, vat.dye.strength)
+    (batch, left_out, until) = load(waiting, vat.dye.strength, vat.dye, now)
     new_baths.push(batch)
     waiting = left_out
+
+    // Each bath leaves out fewer cloths than the last, so the first of these times is the earliest.
+    reordered_until = reordered_until else until
   }
 
-  Dips { into_fresh_bath, new_baths, waiting }
+  Dips { into_fresh_bath, new_baths, waiting, reordered_until }
 }
 
 fn justifies_mixing(ready: [Job], dye: Dye, now: Moment) -> Bool {
@@ -54,23 +62,89 @@ fn justifies_mixing(ready: [Job], dye: Dye, now: Moment) -> Bool {
   ready.any(job => job.latest_start <= now) or ready.sum(job => i128(job.grams)) >= dye.worth_mixing
 }
 
+// Chooses the cloths for a bath that has `room` grams of strength left. Returns those, the ones
+// that were left out, and until when the choice holds if it isn't simply by urgency.
+//
+// Going by urgency, a few light cloths could take the bath and shut out all the heavy ones. If that
+// would leave it scant, a heavy cloth goes first, as long as those that are left out can wait.
+fn load(ready: [Job], room: u32, dye: Dye, now: Moment) -> (List<Job>, List<Job>, Moment?) {
+  proved require are_by_urgency(ready) and room <= dye.strength
+  claim is_permutation(result.0 + result.1, ready)
+  claim are_by_urgency(result.0) and are_by_urgency(result.1)
+  claim weight(result.0) <= room
+  claim every job in result.1 { weight(result.0) + job.grams > room }
+  claim is_filled_fairly(result.0, result.1, room, dye, now)
+  claim if result.2 is some(until) { until > now }
+
+  // Nobody gives way unless all the light cloths together would leave the bath scant.
+  claim (every job in result.1 { is_shut_out(job, result.0, room) })
+    or is_too_little(dye.strength - room + light_weight(ready, dye), dye)
+
+  claim if room == dye.strength and result.1.size > 0 and every job in ready { job.grams <= room } {
+    is_worth_a_bath(result.0, dye, now)
+  }
+
+  (batch, left_out) = fill(ready, room)
+
+  // What the bath has already taken counts too, so that asking again doesn't undo the choice.
+  used = dye.strength - room + batch.sum(job => i128(job.grams))
+  is_scant = used < dye.worth_mixing and 2 * used <= dye.strength
+  if is_scant and ready.find_where(job => dye.strength / 2 < job.grams <= room) is some(heavy) {
+    prove every job in batch { job.grams <= weight(batch) }
+    prove every job in ready { batch.has(job) or left_out.has(job) }
+    prove every job in ready { job.grams <= used or 2 * job.grams > dye.strength }
+    prove light_weight(left_out, dye) == 0
+    prove light_weight(batch, dye) <= weight(batch)
+    prove light_weight(ready, dye) == light_weight(batch + left_out, dye)
+    (fuller, passed_over) = fill(ready, room, reserved: heavy)
+    if passed_over.all(job => job.latest_start > now) {
+      return (fuller, passed_over, passed_over.first()?.latest_start)
+    }
+
+    prove has_late(ready, now)
+    prove ready[0].latest_start <= now
+  }
+
+  (batch, left_out, none)
+}
+
 // Takes each cloth that still fits, in order, and returns those and the ones that were left out.
-// A tighter packing could save some dye, but only by passing over a cloth that's more urgent.
-fn fill(ready: [Job], strength: u32) -> (List<Job>, List<Job>) {
+// A place is kept for the cloth at position `reserved`. A tighter packing could save some dye, but
+// only by passing over more of the urgent cloths.
+fn fill(ready: [Job], strength: u32, reserved: Int? = none) -> (List<Job>, List<Job>) {
   proved require are_by_urgency(ready)
+  proved require if reserved is some(at) { 0 <= at < ready.size and ready[at].grams <= strength }
   claim is_permutation(result.0 + result.1, ready)
   claim are_by_urgency(result.0) and are_by_urgency(result.1)
   claim weight(result.0) <= strength
   claim every job in result.1 { weight(result.0) + job.grams > strength }
-  claim is_filled_in_turn(result.0, result.1, strength)
+  claim if reserved is some(at) { result.0.has(ready[at]) }
+  claim if reserved is none and ready.size > 0 and ready[0].grams <= strength {
+    result.0.has(ready[0])
+  }
+
+  claim every job in result.1 {
+    is_shut_out(job, result.0, strength) or (reserved is some(at) and job.is_ahead_of(ready[at]))
+  }
 
   var batch = List<Job>(), left_out = List<Job>(), strength_left = strength
+  if reserved is some(at) { strength_left -= ready[at].grams }
   for at, job in ready {
     invariant is_permutation(batch + left_out, ready[..at])
     invariant are_by_urgency(batch) and are_by_urgency(left_out)
-    invariant is_filled_in_turn(batch, left_out, strength)
+    invariant weight(batch) + strength_left
+      == strength - if reserved is some(kept) and kept >= at { ready[kept].grams } else { 0 }
+    invariant every other in left_out { other.grams > strength_left }
+    invariant if reserved is none and at > 0 and ready[0].grams <= strength { batch.has(ready[0]) }
+    invariant if reserved is some(kept) and kept < at { batch.has(ready[kept]) }
+    invariant every other in left_out {
+      is_shut_out(other, batch, strength)
+        or (reserved is some(kept) and other.is_ahead_of(ready[kept]))
+    }
 
-    if job.grams <= strength_left {
+    if reserved == at {
+      batch.push(job)
+    } else if job.grams <= strength_left {
       strength_left -= job.grams
       batch.push(job)
     } else {
@@ -95,11 +169,12 @@ pub spec fn Dips.has_a_bath_for(self, job: Job) -> Bool {
   @into_fresh_bath.has(job) or @new_baths.any(batch => batch.has(job))
 }
 
-// Whether a waiting cloth reaches its latest start at `moment`, or a bath that has cloths listed
-// for it goes stale then.
+// Whether a waiting cloth reaches its latest start at `moment`, a bath that has cloths listed for
+// it goes stale then, or a heavy cloth loses its place.
 pub spec fn Dips.changes_at(self, vat: Vat, moment: Moment) -> Bool {
   (any job in @waiting { job.latest_start == moment })
     or (vat.bath is some(bath) and bath.stale_at == moment and @into_fresh_bath.size > 0)
+    or @reordered_until == moment
 }
 
 pub spec fn Dips.overloads_no_bath(self, vat: Vat, now: Moment) -> Bool {
@@ -134,33 +209,65 @@ pub spec fn Dips.wastes_no_dye(self, vat: Vat, now: Moment) -> Bool {
 // What goes into each new bath is worth mixing for, or includes a cloth that can't wait, or at
 // least uses most of its strength. Cloths that are too heavy to share a bath can do no better.
 pub spec fn Dips.mixes_no_scant_bath(self, dye: Dye, now: Moment) -> Bool {
-  every batch in @new_baths {
-    weight(batch) >= dye.worth_mixing or has_late(batch, now) or 2 * weight(batch) > dye.strength
-  }
+  every batch in @new_baths { is_worth_a_bath(batch, dye, now) }
 }
 
-// No cloth loses its place in a bath to one that's less urgent.
+spec fn is_worth_a_bath(batch: [Job], dye: Dye, now: Moment) -> Bool {
+  weight(batch) >= dye.worth_mixing or has_late(batch, now) or 2 * weight(batch) > dye.strength
+}
+
+// No cloth loses its place in a bath to one that's less urgent, unless it gives way to a heavy one.
 pub spec fn Dips.passes_nobody_over(self, vat: Vat, now: Moment) -> Bool {
   fresh_bath_is_fair = if vat.bath is some(bath) and now < bath.stale_at {
-    is_filled_in_turn(@into_fresh_bath, joined(@new_baths) + @waiting, bath.strength_left)
+    is_filled_fairly(
+      @into_fresh_bath,
+      joined(@new_baths) + @waiting,
+      bath.strength_left,
+      vat.dye,
+      now,
+    )
   } else {
     true
   }
 
-  fresh_bath_is_fair and are_filled_in_turn(@new_baths, @waiting, vat.dye)
+  fresh_bath_is_fair and are_filled_fairly(@new_baths, @waiting, vat.dye, now)
 }
 
-spec fn are_filled_in_turn(batches: [List<Job>], waiting: [Job], dye: Dye) -> Bool {
+spec fn are_filled_fairly(batches: [List<Job>], waiting: [Job], dye: Dye, now: Moment) -> Bool {
   every at, batch in batches {
-    is_filled_in_turn(batch, waiting, dye.strength) and every later in at + 1..batches.size {
-      is_filled_in_turn(batch, batches[later], dye.strength)
-    }
+    is_filled_fairly(batch, waiting, dye.strength, dye, now)
+      and every later in at + 1..batches.size {
+        is_filled_fairly(batch, batches[later], dye.strength, dye, now)
+      }
   }
 }
 
-// Each cloth that's left out wouldn't fit even beside just the more urgent cloths of the batch.
-spec fn is_filled_in_turn(batch: [Job], left_out: [Job], strength: Int) -> Bool {
-  every job in left_out { weight_ahead_of(job, batch) + job.grams > strength }
+spec fn is_filled_fairly(batch: [Job], left_out: [Job], room: Int, dye: Dye, now: Moment) -> Bool {
+  every job in left_out {
+    is_shut_out(job, batch, room)
+      or (may_give_way(job, dye, now)
+        and weight(batch) + job.grams > room
+        and any heavy in batch { 2 * heavy.grams > dye.strength })
+  }
+}
+
+// Whether a cloth can still wait, and would make a scant bath by itself.
+spec fn may_give_way(job: Job, dye: Dye, now: Moment) -> Bool {
+  job.latest_start > now and is_too_little(job.grams, dye)
+}
+
+spec fn is_too_little(grams: Int, dye: Dye) -> Bool {
+  grams < dye.worth_mixing and 2 * grams <= dye.strength
+}
+
+// The weight of the cloths that each take at most half of a bath.
+spec fn light_weight(jobs: [Job], dye: Dye) -> Int {
+  jobs.sum(job => if 2 * job.grams <= dye.strength { job.grams } else { 0 })
+}
+
+// Whether a cloth wouldn't fit even beside just the more urgent cloths of the batch.
+spec fn is_shut_out(job: Job, batch: [Job], room: Int) -> Bool {
+  weight_ahead_of(job, batch) + job.grams > room
 }
 
 spec fn weight_ahead_of(job: Job, batch: [Job]) -> Int {

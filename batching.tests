@@ -65,6 +65,30 @@ test "cloths that can't share a bath don't wait for it to be fuller" {
   expect outline([job(550), job(551)], empty_vat()) == " | 550 | 551"
 }
 
+test "a heavy cloth goes first where light ones would leave a bath scant" {
+  expect outline([job(1), job(1000)], empty_vat()) == " | 1000 | 1"
+  expect outline([job(50), job(100), job(920)], empty_vat()) == " | 50 920 | 100"
+  expect outline([job(100), job(960), job(950)], empty_vat()) == " | 960, 950 | 100"
+  expect outline([job(100), job(950), job(850)], vat_with(900)) == "850 | 950 | 100"
+}
+
+test "light cloths keep a bath that they make worth mixing, or more than half fill" {
+  expect outline([job(500), job(950)], empty_vat()) == " | 950 | 500"
+  expect outline([job(250), job(251), job(950)], empty_vat()) == " | 250 251, 950 | "
+  expect outline([job(101), job(550)], vat_with(600)) == "101 |  | 550"
+
+  cheap = Vat.new(Dye { ..indigo_dye, worth_mixing: 100 })
+  expect outline([job(99), job(950)], cheap) == " | 950 | 99"
+  expect outline([job(100), job(950)], cheap) == " | 100, 950 | "
+}
+
+test "a light cloth takes its place back at its latest start" {
+  ready = [job(100, at(2h)), job(950)]
+  expect outline(ready, vat_with(1000), at(2h - 1us)) == "950 |  | 100"
+  expect outline(ready, vat_with(1000), at(2h)) == "100 | 950 | "
+  expect outline([job(50, at(0h)), job(100), job(920)], empty_vat()) == " | 50 920 | 100"
+}
+
 test "a dye that's always worth mixing still isn't mixed for nothing" {
   vat = Vat.new(Dye { ..indigo_dye, worth_mixing: 0 })
   expect outline([], vat) == " |  | "

@@ -199,6 +199,18 @@ test "the lists say when a waiting cloth will stop waiting" {
   expect lists.dips[0].new_baths.size == 1 and lists.changes_at is none
 }
 
+test "the lists say when a cloth that gave way takes its place back, even if it isn't waiting" {
+  var shop = Workshop.new()
+  _ = shop.add_dye(indigo_dye)
+  _ = shop.add_cloth([indigo], 200, at(2h + 15m))
+  for grams in [u32(200), 900, 700] { _ = shop.add_cloth([indigo], grams, next_week) }
+
+  lists = shop.work_lists(at(0h))
+  expect lists.dips[0].new_baths.map(batch => numbers(batch)) == [[2], [0, 3]]
+  expect lists.changes_at == at(2h)
+  expect numbers(shop.work_lists(at(2h)).dips[0].new_baths[0]) == [0, 1]
+}
+
 test "the lists say when a bath goes stale, if any cloth is listed for it" {
   var shop = Workshop.new()
   _ = shop.add_dye(indigo_dye)

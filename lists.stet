@@ -19,7 +19,8 @@ pub data WorkLists {
   // These would be on `dry` if it weren't raining.
   waiting_for_sun: List<Job>,
   // When these lists will change even if nothing is reported, so ask again then. That's when a
-  // waiting cloth reaches its latest start, or a bath that has cloths listed for it goes stale.
+  // waiting cloth reaches its latest start, a bath that has cloths listed for it goes stale, or a
+  // dye's `reordered_until` comes.
   changes_at: Moment?,
 }
 
@@ -99,6 +100,8 @@ fn next_change(dips: [Dips], vats: [Vat]) -> Moment? {
     if vat.bath is some(bath) and not dips[dye].into_fresh_bath.is_empty() {
       changes.push(bath.stale_at)
     }
+
+    if dips[dye].reordered_until is some(until) { changes.push(until) }
   }
 
   changes.min()

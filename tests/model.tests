@@ -107,16 +107,40 @@ fn load(edit ready: List<Job>, room: Int) -> List<Job> {
   batch
 }
 
+// Loads a bath by urgency, unless that leaves it scant and a cloth that was shut out can go first.
+// In that case it notes when each cloth that's left out would object.
+fn load_well(
+  edit ready: List<Job>,
+  edit objections: List<Moment>,
+  room: Int,
+  dye: Dye,
+  now: Moment,
+) -> List<Job> {
+  var shut_out = copy ready
+  dyed = dye.strength - room + total(load(edit shut_out, room))
+  if dyed >= dye.worth_mixing or dyed > dye.strength - dyed { return load(edit ready, room) }
+  first = shut_out.first_where(job => job.grams <= room) else return load(edit ready, room)
+
+  var others = ready.filter(job => job != first)
+  _ = load(edit others, room - first.grams)
+  if others.any(job => now >= job.latest_start) { return load(edit ready, room) }
+
+  objections.extend(others.map(job => job.latest_start))
+  batch = ready.filter(job => not others.has(job))
+  ready = others
+  batch
+}
+
 fn Model.dips(self, dye: Int, now: Moment) -> Dips {
-  var waiting = @jobs(:dip(dye)), new_baths = List<List<Job>>()
-  into_fresh_bath = load(edit waiting, @room(dye, now))
+  var waiting = @jobs(:dip(dye)), new_baths = List<List<Job>>(), objections = List<Moment>()
+  into_fresh_bath = load_well(edit waiting, edit objections, @room(dye, now), @dyes[dye], now)
   while not waiting.is_empty() {
     is_late = waiting.any(job => now >= job.latest_start)
     if not is_late and total(waiting) < @dyes[dye].worth_mixing { break }
-    new_baths.push(load(edit waiting, @dyes[dye].strength))
+    new_baths.push(load_well(edit waiting, edit objections, @dyes[dye].strength, @dyes[dye], now))
   }
 
-  Dips { into_fresh_bath, new_baths, waiting }
+  Dips { into_fresh_bath, new_baths, waiting, reordered_until: objections.min() }
 }
 
 // This leaves out `changes_at`, which the test checks by asking again at that time.

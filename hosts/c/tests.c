@@ -97,6 +97,23 @@ static void test_a_lone_cloth_waits_until_its_latest_start(void) {
   batik_drop_WorkLists(&lists);
 }
 
+static void test_a_light_cloth_gives_way_to_a_heavy_one(void) {
+  batik_Workshop shop;
+  batik_Workshop_new(&shop);
+  int64_t dye = number(batik_Workshop_add_dye(&shop, &indigo));
+  batik_Step steps[] = {dip(dye)};
+  int64_t scarf = number(batik_Workshop_add_cloth(&shop, RECIPE(steps), 100, MINUTES(100)));
+  int64_t kain = number(batik_Workshop_add_cloth(&shop, RECIPE(steps), 950, batik_no_deadline));
+
+  batik_WorkLists lists = batik_Workshop_work_lists(&shop, MINUTES(0));
+  batik_Dips dips = lists.dips.data[dye];
+  CHECK(dips.new_baths.size == 1 && dips.new_baths.data[0].data[0].cloth == kain);
+  CHECK(dips.waiting.size == 1 && dips.waiting.data[0].cloth == scarf);
+  CHECK(dips.reordered_until.is_some && dips.reordered_until.value == MINUTES(85));
+  batik_drop_WorkLists(&lists);
+  batik_drop_Workshop(&shop);
+}
+
 static void test_each_dye_has_its_own_bath_and_list(void) {
   batik_Workshop shop;
   batik_Workshop_new(&shop);
@@ -175,6 +192,7 @@ int main(void) {
   test_steps_keep_their_order();
   test_a_pale_cloth_is_dipped_again_before_its_boil();
   test_a_lone_cloth_waits_until_its_latest_start();
+  test_a_light_cloth_gives_way_to_a_heavy_one();
   test_each_dye_has_its_own_bath_and_list();
   test_the_furthest_times_do_not_wrap_around();
   test_an_argument_out_of_range_stops_the_call();
