@@ -8,6 +8,9 @@
 - **What does rain stop?** Only drying. Dips go on, since a bath goes stale whatever the weather.
 - **When is a shade judged?** Once for each color, when its dips and drying are over, and not only before the boil. After that, wax or the next color covers it, and it can't be deepened.
 - **What if the shop's clock is set back?** The library believes the time that each call gives, and remembers none. So a bath that had gone stale counts as fresh again. Refusing earlier times would instead let one wrong time in the future stop all dips.
+- **What if a new bath is reported twice?** The second report counts as another bath, since two can really be mixed in one minute. If cloth went in between the two, the tub can then be overloaded. Numbering the baths, as steps are, would let a repeat be refused, but changes `mix_bath`.
+- **Should a latest starting time leave any slack?** It leaves none. A cloth that waited until then is late after any rain, further dip or wait for the dyer. For now, the shop can give an earlier due time.
+- **Can a cloth be withdrawn?** It can't. One that's spoiled or canceled stays on the lists, and calls for a bath at its latest start.
 
 ## Rules that must always hold
 1. A cloth's steps are done in its recipe's order. None is skipped or counted twice, and further dips are the only thing that's ever added.

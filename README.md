@@ -66,7 +66,8 @@ Each name below begins with `batik_Workshop_`, and out/batik.h has the details.
 | `progress`, `fresh_bath` | To show one cloth's steps, or what's left of a bath |
 
 - A refused call returns its reason, and `batik_message` puts that in words.
-- Weights are grams of dry cloth. Times are microseconds, from any starting point. A time beyond ±2⁵⁹, a duration beyond ±2⁶⁰ or an action of no known kind aborts the process, as does running out of memory, unless the call is inside `batik_TRY`. Even then, don't use that workshop again.
+- Weights are grams of dry cloth. Times are microseconds, from any starting point. A time beyond ±2⁵⁹, a duration beyond ±2⁶⁰ or an action or refusal of no known kind aborts the process, as does running out of memory, unless the call is inside `batik_TRY`. Even then, don't use that workshop again.
+- While a cloth with `batik_no_deadline` is waiting, `changes_at` can be thousands of years away, so cap it before you turn it into a timer's units.
 - Free lists with `batik_drop_WorkLists`, and a cloth's progress with `batik_drop_Progress`. Nothing else may use a workshop while a report is being made to it.
 - Nothing is saved. To survive a restart, log the accepted reports and make them again.
 - Planning takes about 1 ms for 1,000 cloths. Its time grows with the number of ready cloths times the number of baths that they need, so 10,000 that each need a bath take about 0.1 s.
@@ -80,7 +81,7 @@ For any series of calls, with any number of cloths and dyes:
 - **Nothing is boiled, or listed for boiling, without approval.** Only `approve_shade` gives one. It's lost at a dip, a request for dips or a boil, and kept through waxing and drying.
 - **A bath is never overloaded.** A ready cloth is let in exactly when the bath is fresh and has the strength for it, and the bath loses exactly that much. No dip is finished without that. Each listed batch fits its bath too.
 - **A cloth at its latest starting time stops waiting.** If it's ready for a dip, it's listed for a bath. That time is when it's due, less what its remaining steps take.
-- **A shop that sleeps until `changes_at` misses no waiting cloth's latest start.** Nor does it sleep past the time when a bath that has cloths listed for it goes stale. That time is always in the future.
+- **A shop that sleeps until `changes_at` misses no waiting cloth's latest start.** Nor does it sleep on while a bath that has cloths listed for it goes stale. `changes_at` is always in the future.
 - **Baths are called for when they're justified, and only then.** A fresh bath is used until no ready cloth fits. Each new one needs enough ready cloth, or a cloth that can't wait, and the cloths that are left waiting are too few for another.
 - **No bath is called for a little cloth that could wait.** Each new batch weighs at least `worth_mixing`, or has a cloth that can't wait, or uses more than half of the bath's strength. So it can still be lighter than `worth_mixing`.
 - **Urgent cloths come first.** Each list and batch is in order of latest start, and then of when the cloths were added. A cloth is left out of a bath only if it wouldn't fit beside the more urgent ones in it, with one exception. A light cloth that can still wait may give way to one that weighs more than half of what a bath can take.
@@ -90,10 +91,10 @@ For any series of calls, with any number of cloths and dyes:
 - **`progress` and `fresh_bath` tell the truth.** They give the same steps, needs and baths that the rules above go by.
 - **No call panics** on arguments that are within the ranges above, and planning always ends.
 
-The proofs stop at the C interface, whose code Stet generates. They don't cover running out of memory or how long a call takes, and they take the shop's reports and its clock on trust.
+The proofs stop at the C interface, whose code Stet generates. They don't cover running out of memory or how long a call takes, and they take the shop's reports and its clock on trust. In particular, a `mix_bath` that's sent twice gives the bath its full strength again.
 
 ## What's checked at run time
-- That the times, durations and actions that come from C are within the ranges above.
+- That the times, durations, actions and refusals that come from C are within the ranges above.
 
 ## What's only tested
 - The reason that a refused report gives, and its message.
