@@ -1,16 +1,7 @@
 # Notes
 
 ## Open questions about the spec
-- **Where does a cloth's latest starting time come from?** A recipe can have several dips, so one fixed time wouldn't fit them all. The shop gives a due time and how long each step takes, and the latest starting time is the due time less all the steps that are left.
-- **How are strength and "enough cloths" measured?** Both are in grams of dry cloth, since a shawl uses less dye than a long kain. The shop sets both for each dye.
-- **May a bath be mixed for less than `worth_mixing`, with no cloth late?** It may, if enough is ready and the batch uses more than half of its strength. With a strength of 1000 g and a `worth_mixing` of 600 g, cloths of 550 g and 950 g get a bath each. Being strict would save some dye, but any number of 550 g cloths would then wait until each one's latest start.
-- **May the library ask for more reports than the spec lists?** It needs two: that a bath was mixed, which starts its freshness, and that a cloth went in, which uses up strength. If strength were only counted when a dip was finished, it could be promised to a second cloth while the first was soaking.
-- **What does rain stop?** Only drying. Dips go on, since a bath goes stale whatever the weather.
-- **When is a shade judged?** Once for each color, when its dips and drying are over, and not only before the boil. After that, wax or the next color covers it, and it can't be deepened.
-- **What if the shop's clock is set back?** The library believes the time that each call gives, and remembers none. So a bath that had gone stale counts as fresh again. Refusing earlier times would instead let one wrong time in the future stop all dips.
-- **What if a new bath is reported twice?** The second report counts as another bath, since two can really be mixed in one minute. If cloth went in between the two, the tub can then be overloaded. Numbering the baths, as steps are, would let a repeat be refused, but changes `mix_bath`.
-- **Should a latest starting time leave any slack?** It leaves none. A cloth that waited until then is late after any rain, further dip or wait for the dyer. For now, the shop can give an earlier due time.
-- **Can a cloth be withdrawn?** It can't. One that's spoiled or canceled stays on the lists, and calls for a bath at its latest start.
+- **Can the shop go back to being always open?** Not exactly, since hours can only be replaced by other hours, and every week has a closing. One spell of just under seven days comes close, but no dip is planned across its end.
 
 ## Rules that must always hold
 1. A cloth's steps are done in its recipe's order. None is skipped or counted twice, and further dips are the only thing that's ever added.
@@ -20,8 +11,38 @@
 5. Dye isn't wasted: a bath is only called for when enough cloth is ready for it, or a cloth can't wait. Unless one in it can't wait, its batch weighs at least `worth_mixing` or uses more than half of its strength.
 6. No cloth is forgotten: each unfinished one is on exactly one work list.
 7. A report that's refused changes nothing.
+8. Overnight dips aside, no cloth is listed for a bath that it would still be in 15 minutes after closing.
+9. Without rain or further dips, waiting for a fuller batch never makes a cloth late in a shop that keeps its hours.
 
 ## Other rules
+### Hours and spare time
+- The shop is always open until it gives hours: when some week begins, that week's open spells, and any holidays. The week repeats every seven days, forward and back.
+- A spell's opening and closing are counted from the week's beginning, and both instants count as open. There must be at least one spell. Each closes after it opens and before the next opens. The first opens at zero or later, and the last closes before seven days are up.
+- A holiday ends later than it begins. It cancels, whole, each spell that opens at or after its beginning and before its end. Holidays may come in any order, and may overlap.
+- Spare time is open time that's kept in hand before every cloth is due. It starts at zero, and can't be negative.
+- Hours, with their holidays, replace the last hours, and spare time the last spare time. Both apply at once to cloths already taken on. Each way of breaking their rules is refused with a reason of its own.
+- Reports are accepted at any hour, baths go stale by the clock, and only cloths that are ready for a dip change lists at closing.
+
+### Latest starts
+- The shop gives a due time and how long each step takes. A cloth's latest start is the last moment at which its next step can begin, for all its remaining steps and then the spare time to be over when it's due. It's never before the earliest time there is.
+- Every step begins while the shop is open, and there may be gaps between steps.
+- Waxing uses only open time. Spare time counts as one last waxing, even when it's zero.
+- Drying runs on while the shop is closed.
+- A dip or a boil lies wholly within one spell. One that's longer than the week's longest spell is an overnight job, and runs on like drying. Holidays don't change which jobs those are.
+- Planning stays quick, however far off a due time is, and however long a step or a holiday.
+
+### Dips near closing
+- A ready cloth is listed for dipping only if its dip, begun now, would end less than 15 minutes after the closing of the spell that opened most recently. A canceled spell never opened, and an overnight dip takes no time for this test. Latest starts never count on those 15 minutes.
+- Any other ready cloth is waiting for opening, on one list for all dyes. It goes into no bath, counts toward no batch and calls for no bath, even past its latest start.
+- `changes_at` allows for cloths joining and leaving that list. It passes over a spell that's too short for their dips, and a break so brief that they stay listed.
+
+### Cloths and baths
+- A bath's strength and "enough cloths" are both in grams of dry cloth, and the shop sets them for each dye.
+- The shop reports that a bath was mixed, which starts its freshness, and that a cloth went in, which uses up strength. A bath that's reported twice counts as two.
+- The library believes the time that each call gives, and remembers none. If the clock is set back, a stale bath counts as fresh again.
+- Rain stops only drying.
+- A cloth can't be withdrawn. One that's spoiled or canceled stays on the lists.
+- A shade is judged once for each color, when its dips and drying are over, and not only before the boil.
 - Any order of steps is a valid recipe. Every boil needs an approval of its own, even on a cloth that was never dipped.
 - A recipe needs at least one step. A step may take no time, but not less.
 - Dips in one dye make one shade, however long each takes, as long as there's only drying between them.
