@@ -8,11 +8,17 @@ import ./cloth { Cloth, Need, Step, is_workable }
 import ./jobs { by_urgency, job_for }
 import ./lists { WorkLists, is_first_change }
 import ./refusal { Refusal }
+import ./schedule { Schedule }
 import ./vat { Bath, Dye, Vat, can_take }
 
 // All that's known about the workshop. Cloths and dyes are each numbered from 0, in the order
 // they're added.
-pub type Workshop { cloths: List<Cloth> = [], vats: List<Vat> = [], is_raining: Bool = false }
+pub type Workshop {
+  cloths: List<Cloth> = [],
+  vats: List<Vat> = [],
+  is_raining: Bool = false,
+  schedule: Schedule,
+}
   // No cloth is taken on that could never be dipped.
   claim every cloth in @cloths {
     every step in cloth.steps {
@@ -50,6 +56,8 @@ pub type Workshop { cloths: List<Cloth> = [], vats: List<Vat> = [], is_raining: 
   }
   // Only the shop says when rain begins or ends.
   claim every method except [set_raining] { @is_raining == old @is_raining }
+  // The spare time stays in force until it's replaced.
+  claim every method except [set_spare_time] { @schedule.spare_time == old @schedule.spare_time }
   // Only the dyer approves a shade.
   claim every method except [approve_shade] {
     every at, cloth in @cloths {
@@ -66,8 +74,9 @@ export const no_deadline: Moment = Moment.epoch() + (1 << 59) * 1us
 
 export fn Workshop.new() -> Workshop {
   claim result.cloths.is_empty() and result.vats.is_empty() and not result.is_raining
+  claim result.schedule.spare_time == 0s
 
-  Workshop {}
+  Workshop { schedule: Schedule.new() }
 }
 
 // Adds a dye that recipes can use, and returns its number.
@@ -223,18 +232,28 @@ export fn Workshop.set_raining(edit self, is_raining: Bool) {
   @is_raining = is_raining
 }
 
+// Says how much open time to keep in hand before every cloth is due, including those that are
+// already taken on. It starts at zero.
+export fn Workshop.set_spare_time(edit self, spare_time: Duration) fails Refusal {
+  claim succeeds == (spare_time >= 0s)
+  claim if succeeds { @schedule.spare_time == spare_time } else { self == old self }
+
+  @schedule.set_spare_time(spare_time)
+}
+
 // Returns what to do next. Asking changes nothing.
 export fn Workshop.work_lists(self, now: Moment) -> WorkLists {
   claim terminates
 
   // Each unfinished cloth is listed once, under what it needs, and nothing else is listed.
   claim every number, cloth in @cloths {
-    cloth.need() is :nothing or result.under(cloth.need()).count_of(job_for(number, cloth)) == 1
+    cloth.need() is :nothing
+      or result.under(cloth.need()).count_of(job_for(number, cloth, @schedule)) == 1
   }
 
   claim every need: Need {
     every job in result.under(need) {
-      job.need == need and job == job_for(job.cloth, @cloths[job.cloth])
+      job.need == need and job == job_for(job.cloth, @cloths[job.cloth], @schedule)
     }
   }
 
@@ -252,22 +271,23 @@ export fn Workshop.work_lists(self, now: Moment) -> WorkLists {
 
   // No cloth that's ready for a dip is made late by waiting for company.
   claim every number, cloth in @cloths {
-    if cloth.need() is :dip(dye) and cloth.latest_start() <= now {
-      result.dips[dye].has_a_bath_for(job_for(number, cloth))
+    if cloth.need() is :dip(dye) and @schedule.latest_start(cloth) <= now {
+      result.dips[dye].has_a_bath_for(job_for(number, cloth, @schedule))
     }
   }
 
   // A shop that sleeps until `changes_at` misses no cloth's latest start, and doesn't spin.
   claim every number, cloth in @cloths {
-    if cloth.need() is :dip(dye) and not result.dips[dye].has_a_bath_for(job_for(number, cloth)) {
-      result.changes_at is some(change) and change <= cloth.latest_start()
+    if cloth.need() is :dip(dye)
+        and not result.dips[dye].has_a_bath_for(job_for(number, cloth, @schedule)) {
+      result.changes_at is some(change) and change <= @schedule.latest_start(cloth)
     }
   }
 
   claim if result.changes_at is some(change) { change > now }
   claim is_first_change(result.changes_at, result.dips, @vats)
 
-  WorkLists.new(by_urgency(@cloths), @vats, @is_raining, now)
+  WorkLists.new(by_urgency(@cloths, @schedule), @vats, @is_raining, now)
 }
 
 // Returns a copy of a cloth's steps, and where it is in them.

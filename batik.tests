@@ -68,7 +68,7 @@ test "a step may take no time, so its latest start is when the cloth is due" {
   _ = shop.add_dye(indigo_dye)
   step = Step { ..each(wax, indigo, dry, boil), takes: 0s }
   expect shop.add_cloth([step], 1, at(9h)) == 0
-  expect shop.cloths[0].latest_start() == at(9h)
+  expect shop.schedule.latest_start(shop.cloths[0]) == at(9h)
 }
 
 test "a shop can have many dyes, and each can be mixed and dipped in" {
@@ -232,4 +232,15 @@ test "the lists give the first change of any dye, however many there are" {
   expect shop.work_lists(at(0h)).changes_at == at(8h)
   shop.mix_bath(each(0..5), at(0h))
   expect shop.work_lists(at(0h)).changes_at == at(4h)
+}
+
+test "spare time applies at once, and stays in force until other spare time is accepted" {
+  var shop = Workshop.new()
+  _ = shop.add_cloth([wax], 300, at(10h))
+  shop.set_spare_time(4h)
+  expect shop.work_lists(at(0h)).wax[0].latest_start == at(4h)
+  expect shop.set_spare_time(-1us) fails :negative_spare_time
+  expect shop.work_lists(at(0h)).wax[0].latest_start == at(4h)
+  shop.set_spare_time(0s)
+  expect shop.work_lists(at(0h)).wax[0].latest_start == at(8h)
 }

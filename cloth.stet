@@ -142,20 +142,6 @@ spec fn top_dye_after(finished: [Step]) -> Int? {
   }
 }
 
-// Returns when the next step has to begin, if the rest follow without a break.
-pub fn Cloth.latest_start(self) -> Moment {
-  claim result.micros() == max(@due.micros() - micros_for(@steps[@done..]), earliest_micros)
-
-  var start = @due
-  for step in @steps[@done..] { start -= step.takes }
-  start
-}
-
-// The earliest Moment, which is about 18,000 years ago.
-const earliest_micros = -(1 << 59)
-
-spec fn micros_for(steps: [Step]) -> Int { steps.sum(step => step.takes.micros()) }
-
 // Returns the dye that the cloth is ready to go into.
 pub fn Cloth.dye_wanted(self) -> Int fails Refusal {
   match @need() {

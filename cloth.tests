@@ -148,18 +148,3 @@ test "a cloth can't go into its next color unjudged, or go back to the last one 
   expect cloth.add_dips(1) fails :nothing_to_judge
   expect cloth.approve() fails :nothing_to_judge
 }
-
-test "the latest start leaves time for the steps that remain, including further dips" {
-  var cloth = Cloth.new([wax, indigo, dry, boil], 300, next_week)
-  expect next_week - cloth.latest_start() == 2h + 15m + 1h + 30m
-  for _ in 0..3 { cloth.advance() }
-  expect next_week - cloth.latest_start() == 30m
-  cloth.add_dips(2)
-  expect next_week - cloth.latest_start() == (15m + 1h) * 2 + 30m
-}
-
-test "a recipe that's longer than the calendar is late, and doesn't wrap around" {
-  endless = Step { action: :dry, takes: Duration.from_ms(Int.max_value()) }
-  cloth = Cloth.new(List.filled(20, endless), 300, next_week)
-  expect cloth.latest_start() < Moment.epoch()
-}

@@ -1,6 +1,7 @@
 // The next piece of work on each cloth.
 
 import ./cloth { Cloth, Need }
+import ./schedule { Schedule }
 
 pub data Job {
   cloth: Int,
@@ -8,32 +9,33 @@ pub data Job {
   step: Int,
   need: Need,
   grams: u32,
-  // When the step has to begin, for the cloth to be finished by the time that it's due.
+  // When the step has to begin, for the cloth to be finished with the spare time in hand.
   latest_start: Moment,
 }
 
-pub fn job_for(number: Int, cloth: Cloth) -> Job {
+pub fn job_for(number: Int, cloth: Cloth, schedule: Schedule) -> Job {
   claim result.cloth == number and result.step == cloth.done and result.grams == cloth.grams
-  claim result.need == cloth.need() and result.latest_start == cloth.latest_start()
+  claim result.need == cloth.need() and result.latest_start == schedule.latest_start(cloth)
 
   Job {
     cloth: number,
     step: cloth.done,
     need: cloth.need(),
     grams: cloth.grams,
-    latest_start: cloth.latest_start(),
+    latest_start: schedule.latest_start(cloth),
   }
 }
 
 // Returns a job for each unfinished cloth, with the most urgent first. Ties go to the cloth that
 // was added first.
-pub fn by_urgency(cloths: [Cloth]) -> List<Job> {
+pub fn by_urgency(cloths: [Cloth], schedule: Schedule) -> List<Job> {
   claim every job in result {
-    0 <= job.cloth < cloths.size and job == job_for(job.cloth, cloths[job.cloth])
+    0 <= job.cloth < cloths.size and job == job_for(job.cloth, cloths[job.cloth], schedule)
   }
 
   claim every number, cloth in cloths {
-    result.count_of(job_for(number, cloth)) == if cloth.need() is :nothing { 0 } else { 1 }
+    result.count_of(job_for(number, cloth, schedule))
+      == if cloth.need() is :nothing { 0 } else { 1 }
   }
 
   claim are_by_urgency(result)
@@ -45,7 +47,7 @@ pub fn by_urgency(cloths: [Cloth]) -> List<Job> {
       every at in 0..later { jobs[at].cloth < jobs[later].cloth }
     }
 
-    if cloth.need() is not :nothing { jobs.push(job_for(number, cloth)) }
+    if cloth.need() is not :nothing { jobs.push(job_for(number, cloth, schedule)) }
   }
 
   jobs.sort_by(job => job.latest_start)

@@ -20,6 +20,7 @@ type Model {
   dyes: List<Dye> = [],
   tubs: Map<Int, Tub> = Map(),
   is_raining: Bool = false,
+  spare_time: Duration = 0s,
 }
 
 fn Piece.finished(self) -> List<Step> {
@@ -88,7 +89,7 @@ fn Model.jobs(self, need: Need) -> List<Job> {
   var jobs = List<Job>()
   for cloth, piece in @pieces {
     if piece.need() != need { continue }
-    latest_start = piece.due - piece.to_do.sum(step => step.takes.seconds()) * 1s
+    latest_start = piece.due - @spare_time - piece.to_do.sum(step => step.takes.seconds()) * 1s
     job = Job { cloth, step: piece.steps_done(), need, grams: piece.grams, latest_start }
     jobs.insert(jobs.count(earlier => earlier.latest_start <= latest_start), job)
   }
@@ -286,6 +287,10 @@ test "the library agrees with the model, through days of right and wrong reports
         shop.set_raining(model.is_raining)
       }
       3 | 4 => now += 15m * (rng.below(12) - 1)  // Now and then the clock is set back.
+      5 if rng.below(4) == 0 => {
+        model.spare_time = 15m * rng.below(12)
+        shop.set_spare_time(model.spare_time)
+      }
       else => {
         if model.pieces.is_empty() { continue }
         cloth = rng.below(model.pieces.size)
