@@ -15,6 +15,10 @@ pub table Refusal     | sentence: Str {
   too_heavy           | "the cloth is more than even a new bath can dye"
   not_immersed        | "the cloth hasn't been put in a bath"
   negative_spare_time | "the spare time can't be less than no time"
+  no_spells           | "the shop has to be open for at least one spell a week"
+  empty_spell         | "a spell has to close after it opens"
+  spells_out_of_order | "each spell has to close before the next one opens"
+  spell_outside_week  | "a spell can't open before its week begins, and has to close before that ends"
 }
 
 Refusal is Shown {
