@@ -19,6 +19,7 @@ pub table Refusal     | sentence: Str {
   empty_spell         | "a spell has to close after it opens"
   spells_out_of_order | "each spell has to close before the next one opens"
   spell_outside_week  | "a spell can't open before its week begins, and has to close before that ends"
+  empty_holiday       | "a holiday has to end after it begins"
 }
 
 Refusal is Shown {
