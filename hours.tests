@@ -43,3 +43,32 @@ test "a holiday may last from the first moment to the last" {
   expect opening(hours.last_spell(at(0h))) < -ages
   expect opening(hours.next_spell(at(0h))) >= ages
 }
+
+test "the last moment from which the shop stays open may be a closing, or an opening" {
+  hours = hours_with([], with_lunch)
+  expect hours.last_open_for(0, at(sun)) == at(sat + 16h)
+  expect hours.last_open_for(1h.micros(), at(tue + 11h + 30m)) == at(tue + 11h)
+  expect hours.last_open_for(3h.micros(), at(tue + 13h)) == at(tue + 13h)
+  expect hours.last_open_for(3h.micros() + 1, at(tue + 13h)) == at(tue + 9h - 1us)
+}
+
+test "open time is counted back over breaks, nights and holidays" {
+  hours = hours_with([holiday(tue, wed)], with_lunch)
+  expect hours.count_back(0s, at(wed + 8h)) == at(wed + 8h)
+  expect hours.count_back(0s, at(wed + 8h - 1us)) == at(mon + 16h)
+  expect hours.count_back(1h, at(wed + 9h)) == at(wed + 8h)
+  expect hours.count_back(1h + 1us, at(wed + 9h)) == at(mon + 16h - 1us)
+  expect hours.count_back(4h, at(tue + 10h)) == at(mon + 11h)
+  expect hours.count_back(42h * 500_000, at(wed + 9h)) == at(tue + 9h - a_week * 500_000)
+}
+
+test "nothing is counted back to before the earliest moment" {
+  brief = hours_with([], [Spell { opens: 0s, closes: 1us }])
+  expect brief.count_back(1000us, at(0h)) == at(-a_week * 1000)
+  expect brief.count_back(each(1s, (1 << 60) * 1us), at(0h)) == earliest
+
+  // The earliest moment is at about 13:15, in a spell that opened before any holiday could begin.
+  closed = hours_with([Holiday { begins: earliest, ends: at(0h) }])
+  expect closed.count_back(0s, at(0h)) == earliest.round_up(24h) - 8h
+  expect closed.count_back(3h, at(0h)) == earliest
+}

@@ -19,6 +19,8 @@ pub type Week {
   pub readonly spells: List<Spell>,
   // How long the longest spell is, in microseconds.
   pub readonly longest: Int,
+  // The open time in a week before each spell, and then in the whole week.
+  open_before: List<Int>,
 }
 
 pub fn Week.new(begins: Moment, spells: [Spell]) -> Week fails Refusal {
@@ -29,7 +31,9 @@ pub fn Week.new(begins: Moment, spells: [Spell]) -> Week fails Refusal {
   }
 
   longest = spells.map(spell => spell.length()).max() else fail :no_spells
-  Week { begins, spells, longest }
+  var open_before: List<Int> = [0]
+  for at, spell in spells { open_before.push(open_before[at] + spell.length()) }
+  Week { begins, spells, longest, open_before }
 }
 
 // Returns the last spell that opens at or before `time`, of those that are at least so long.
@@ -55,6 +59,25 @@ pub fn Week.next_spell(self, time: Time, at_least: Int = 0) -> Span {
   spell = @spells.first_where(spell => spell.length() >= at_least) else never
   spell.in_week(start + week_micros)
 }
+
+// Reads a clock that runs only during spells, and shows zero at `begins`.
+pub fn Week.clock_at(self, time: Time) -> Int {
+  weeks = (time - @begins.micros()).floor_div(week_micros)
+  offset = time - @start_of(time)
+  opened = @opened_by(offset)
+  until_closing = if opened > 0 { max(@spells[opened - 1].closes.micros() - offset, 0) } else { 0 }
+  weeks * @open_per_week() + @open_before[opened] - until_closing
+}
+
+// Returns the last time at which that clock shows `reading`.
+pub fn Week.time_at(self, reading: Int) -> Time {
+  weeks = reading.floor_div(@open_per_week())
+  rest = reading.floor_mod(@open_per_week())
+  at = @open_before.partition_point(open => open <= rest) - 1
+  @begins.micros() + weeks * week_micros + @spells[at].opens.micros() + rest - @open_before[at]
+}
+
+fn Week.open_per_week(self) -> Int { @open_before[@spells.size] }
 
 // Returns when the week that `time` is in began.
 fn Week.start_of(self, time: Time) -> Int {
