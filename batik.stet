@@ -5,11 +5,13 @@
 must not panic
 
 import ./cloth { Cloth, Need, Step, is_workable }
+import ./hours { Holiday }
 import ./jobs { by_urgency, job_for }
 import ./lists { WorkLists, is_first_change }
 import ./refusal { Refusal }
 import ./schedule { Schedule }
 import ./vat { Bath, Dye, Vat, can_take }
+import ./week { Spell }
 
 // All that's known about the workshop. Cloths and dyes are each numbered from 0, in the order
 // they're added.
@@ -56,7 +58,8 @@ pub type Workshop {
   }
   // Only the shop says when rain begins or ends.
   claim every method except [set_raining] { @is_raining == old @is_raining }
-  // The spare time stays in force until it's replaced.
+  // The hours and the spare time each stay in force until they're replaced.
+  claim every method except [set_hours] { @schedule.hours == old @schedule.hours }
   claim every method except [set_spare_time] { @schedule.spare_time == old @schedule.spare_time }
   // Only the dyer approves a shade.
   claim every method except [approve_shade] {
@@ -74,7 +77,7 @@ export const no_deadline: Moment = Moment.epoch() + (1 << 59) * 1us
 
 export fn Workshop.new() -> Workshop {
   claim result.cloths.is_empty() and result.vats.is_empty() and not result.is_raining
-  claim result.schedule.spare_time == 0s
+  claim result.schedule.hours is none and result.schedule.spare_time == 0s
 
   Workshop { schedule: Schedule.new() }
 }
@@ -230,6 +233,16 @@ export fn Workshop.set_raining(edit self, is_raining: Bool) {
   claim self == Workshop { ..old self, is_raining }
 
   @is_raining = is_raining
+}
+
+// Gives the shop's hours, in place of any earlier ones, for all cloths. `spells` are in order, and
+// counted from `week_begins`. That week repeats every seven days, forward and back, apart from the
+// spells that `holidays` cancel. Until this is called, the shop is always open.
+export fn Workshop.set_hours(edit self, week_begins: Moment, spells: [Spell], holidays: [Holiday])
+    fails Refusal {
+  claim if fails { self == old self }
+
+  @schedule.set_hours(week_begins, spells, holidays)
 }
 
 // Says how much open time to keep in hand before every cloth is due, including those that are

@@ -1,18 +1,27 @@
 // When a cloth's steps can be done.
 
 import ./cloth { Cloth, Step }
+import ./hours { Holiday, Hours, earliest }
 import ./refusal { Refusal }
+import ./week { Spell, Week }
 
 pub type Schedule {
-  // How much time is kept in hand before every cloth is due.
+  // Until it has hours, the shop is always open.
+  pub readonly hours: Hours? = none,
+  // How much open time is kept in hand before every cloth is due.
   pub readonly spare_time: Duration = 0s,
 }
   claim @spare_time >= 0s
 
 pub fn Schedule.new() -> Schedule {
-  claim result.spare_time == 0s
+  claim result.hours is none and result.spare_time == 0s
 
   Schedule {}
+}
+
+pub fn Schedule.set_hours(edit self, week_begins: Moment, spells: [Spell], holidays: [Holiday])
+    fails Refusal {
+  @hours = Hours.new(Week.new(week_begins, spells), holidays)
 }
 
 pub fn Schedule.set_spare_time(edit self, spare_time: Duration) fails Refusal {
@@ -28,14 +37,29 @@ pub fn Schedule.set_spare_time(edit self, spare_time: Duration) fails Refusal {
 pub fn Schedule.latest_start(self, cloth: Cloth) -> Moment {
   spec needed = micros_for(cloth.steps[cloth.done..]) + @spare_time.micros()
 
-  claim result.micros() == max(cloth.due.micros() - needed, earliest_micros)
+  claim if @hours is none {
+    result.micros() == max(cloth.due.micros() - needed, earliest.micros())
+  }
 
-  var start = cloth.due - @spare_time
-  for step in cloth.steps[cloth.done..] { start -= step.takes }
+  var start = @latest_begin(Step { action: :wax, takes: @spare_time }, cloth.due)
+  for step in reverse cloth.steps[cloth.done..] { start = @latest_begin(step, start) }
   start
 }
 
-// The earliest Moment, which is about 18,000 years ago.
-const earliest_micros = -(1 << 59)
+// Returns the last moment at which a step can begin, to be over by `end`.
+fn Schedule.latest_begin(self, step: Step, end: Moment) -> Moment {
+  hours = @hours else return end - step.takes
+  match step.action {
+    :wax => hours.count_back(step.takes, end)
+    :dry => hours.last_open_for(0, end - step.takes)
+    :dip(_) | :boil => hours.last_open_for(attended(step.takes, hours), end - step.takes)
+  }
+}
+
+// How many microseconds the shop has to stay open for a dip or a boil. One that's too long for any
+// spell is an overnight job, and only has to be begun.
+fn attended(takes: Duration, hours: Hours) -> Int {
+  if takes.micros() > hours.week.longest { 0 } else { takes.micros() }
+}
 
 spec fn micros_for(steps: [Step]) -> Int { steps.sum(step => step.takes.micros()) }

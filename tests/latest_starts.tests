@@ -1,0 +1,118 @@
+// Latest starts in a shop that has hours, which are 08:00 to 16:00 from Monday to Saturday.
+
+import ../batik { Workshop, no_deadline }
+import ../cloth { Action, Step }
+import ../hours { Holiday, earliest }
+import ../samples { a_week, at, eight_to_four, fri, indigo_dye, sat, sun, tue, wed, with_lunch }
+import ../week { Spell }
+
+fn step(action: Action, takes: Duration) -> Step { Step { action, takes } }
+
+// Returns a shop with one cloth, and no hours yet.
+fn shop_with(recipe: [Step], due: Moment) -> Workshop {
+  var shop = Workshop.new()
+  _ = shop.add_dye(indigo_dye)
+  _ = shop.add_cloth(recipe, 300, due)
+  shop
+}
+
+fn latest_start(shop: Workshop) -> Moment {
+  lists = shop.work_lists(earliest)
+  dips = lists.dips[0]
+  jobs = lists.wax + lists.dry + lists.judge + dips.waiting + dips.new_baths.join([])
+  jobs[0].latest_start
+}
+
+fn start_for(
+  recipe: [Step],
+  due: Duration,
+  holidays: [Holiday] = [],
+  spells: [Spell] = eight_to_four,
+) -> Duration {
+  var shop = shop_with(recipe, at(due))
+  shop.set_hours(at(0h), spells, holidays)
+  latest_start(shop) - at(0h)
+}
+
+test "drying runs on at night, and a boil has to fit in a spell" {
+  recipe = [step(:wax, 3h), step(:dip(0), 20m), step(:dry, 90m), step(:boil, 40m)]
+  expect latest_start(shop_with(recipe, at(wed + 9h))) == at(wed + 3h + 30m)
+  expect start_for(recipe, wed + 9h) == tue + 12h + 40m
+  expect start_for(recipe[1..], wed + 9h) == tue + 15h + 40m
+  expect start_for(recipe[2..], wed + 9h) == tue + 16h
+  expect start_for(recipe[3..], wed + 9h) == wed + 8h + 20m
+  expect start_for(recipe, wed + 8h + 30m) == tue + 10h + 30m
+  expect start_for(recipe[3..], wed + 8h + 30m) == tue + 15h + 20m
+}
+
+test "waxing stops at closing, and goes on at the next opening" {
+  due = a_week + 10h
+  expect start_for([step(:wax, 10h)], due) == sat + 8h
+  expect start_for([step(:wax, 11h)], due) == fri + 15h
+  expect start_for([step(:wax, 10h)], due, [Holiday { begins: at(sat), ends: at(sun) }]) == fri + 8h
+
+  between_openings = Holiday { begins: at(sat + 8h + 1m), ends: at(a_week + 8h) }
+  expect start_for([step(:wax, 10h)], due, [between_openings]) == sat + 8h
+}
+
+test "spare time is open time" {
+  var shop = shop_with([step(:dip(0), 20m)], at(wed + 10h))
+  shop.set_spare_time(4h)
+  expect latest_start(shop) == at(wed + 5h + 40m)
+  shop.set_hours(at(0h), eight_to_four, [])
+  expect latest_start(shop) == at(tue + 13h + 40m)
+}
+
+test "even with no spare time, the last step has to be over while the shop is open" {
+  expect start_for([step(:dip(0), 20m)], sun + 12h) == sat + 15h + 40m
+  expect start_for([step(:dry, 2h)], sun + 12h) == sat + 14h
+}
+
+test "a dip or a boil that's longer than any spell runs on like drying" {
+  action = each(Action.dip(0), :boil)
+  expect start_for([step(action, 12h)], wed + 12h) == tue + 16h
+  expect start_for([step(action, 8h + 1us)], wed + 12h) == tue + 16h
+  expect start_for([step(action, 8h)], wed + 12h) == tue + 8h
+}
+
+test "a dip goes back to a spell that's long enough for it" {
+  expect start_for([step(:dip(0), 3h + 30m)], wed + 16h, spells: with_lunch) == wed + 8h + 30m
+}
+
+test "hours that are refused leave the earlier hours and spare time in force" {
+  var shop = shop_with([step(:dip(0), 20m)], at(wed + 10h))
+  shop.set_hours(at(0h), eight_to_four, [])
+  shop.set_spare_time(4h)
+
+  touching = [Spell { opens: 8h, closes: 12h }, Spell { opens: 12h, closes: 16h }]
+  expect shop.set_hours(at(0h), [], []) fails :no_spells
+  expect shop.set_hours(at(0h), [Spell { opens: 8h, closes: 8h }], []) fails :empty_spell
+  expect shop.set_hours(at(0h), touching, []) fails :spells_out_of_order
+  expect shop.set_hours(at(0h), eight_to_four[..2].reversed(), []) fails :spells_out_of_order
+  expect shop.set_hours(
+    at(0h),
+    [Spell { opens: sun, closes: a_week }],
+    [],
+  ) fails :spell_outside_week
+  expect shop.set_hours(at(0h), with_lunch, [
+    Holiday { begins: at(tue), ends: at(tue) },
+  ]) fails :empty_holiday
+  expect shop.set_spare_time(-1us) fails :negative_spare_time
+  expect latest_start(shop) == at(tue + 13h + 40m)
+}
+
+test "new hours replace the old ones, holidays and all" {
+  var shop = shop_with([step(:wax, 4h)], at(wed))
+  shop.set_hours(at(0h), with_lunch, [Holiday { begins: at(tue), ends: at(wed) }])
+  expect latest_start(shop) == at(11h)
+  shop.set_hours(at(1h), eight_to_four, [])
+  expect latest_start(shop) == at(tue + 13h)
+}
+
+test "the longest steps and holidays are planned at once" {
+  ages = no_deadline - at(0h)
+  action = each(Action.wax, :dip(0), :dry, :boil)
+  expect start_for([step(action, ages * 2)], ages) == -ages
+  expect start_for([step(action, 1h)], ages, [Holiday { begins: at(sun), ends: no_deadline }])
+    == sat + 15h
+}
