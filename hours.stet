@@ -74,6 +74,26 @@ pub fn Hours.next_spell(self, moment: Moment, at_least: Int = 0) -> Span {
   spell
 }
 
+// Returns the first moment, from `now` on, that's at least `margin` microseconds after the closing
+// of the spell that has opened most recently. `margin` may be negative.
+pub fn Hours.first_past_closing(self, margin: Int, now: Moment) -> Moment? {
+  only_on_holidays = not @week.has_break_over(margin)
+  var moment = now
+  loop {
+    spell = @last_spell(moment)
+    var next = spell.closes + margin
+    if next <= moment.micros() { return moment }
+
+    // Another spell may have opened by then. If one always has, skip to the next holiday.
+    if only_on_holidays {
+      closure = try @closures.get(@closures_begun(spell.opens))
+      next = max(next, closure.from)
+    }
+
+    moment = try Moment.checked_from_micros(next)
+  }
+}
+
 // Returns the last moment, at or before `limit`, from which the shop stays open for `length`
 // microseconds. If there's none, it returns the earliest Moment.
 pub fn Hours.last_open_for(self, length: Int, limit: Moment) -> Moment {

@@ -5,6 +5,9 @@ import ./hours { Holiday, Hours, earliest }
 import ./refusal { Refusal }
 import ./week { Spell, Week }
 
+// The crew stays for less than 15 minutes after closing, to lift cloth out.
+const lifting_micros = 15m.micros()
+
 pub type Schedule {
   // Until it has hours, the shop is always open.
   pub readonly hours: Hours? = none,
@@ -54,6 +57,35 @@ fn Schedule.latest_begin(self, step: Step, end: Moment) -> Moment {
     :dry => hours.last_open_for(0, end - step.takes)
     :dip(_) | :boil => hours.last_open_for(attended(step.takes, hours), end - step.takes)
   }
+}
+
+// Whether a dip that takes so long may be listed at `now`.
+pub fn Schedule.allows_dip(self, takes: Duration, now: Moment) -> Bool {
+  hours = @hours else return true
+  now.micros() + attended(takes, hours) < hours.last_spell(now).closes + lifting_micros
+}
+
+// Returns the next moment at which `allows_dip` changes its answer for any of these dips.
+pub fn Schedule.next_change_for(self, dips: [Duration], now: Moment) -> Moment? {
+  hours = try @hours
+  time_left = hours.last_spell(now).closes + lifting_micros - now.micros()
+  lengths = dips.map(takes => attended(takes, hours))
+
+  // The longest dip that's allowed is the first to stop being so, and the shortest of the others is
+  // the first to fit in a spell.
+  var changes = List<Moment>()
+  if lengths.filter(length => length < time_left).max() is some(longest)
+      and hours.first_past_closing(lifting_micros - longest, now) is some(too_late) {
+    changes.push(too_late)
+  }
+
+  if lengths.filter(length => length >= time_left).min() is some(shortest)
+      and Moment.checked_from_micros(hours.next_spell(now, shortest - lifting_micros + 1).opens)
+        is some(opening) {
+    changes.push(opening)
+  }
+
+  changes.min()
 }
 
 // How many microseconds the shop has to stay open for a dip or a boil. One that's too long for any

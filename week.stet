@@ -60,6 +60,17 @@ pub fn Week.next_spell(self, time: Time, at_least: Int = 0) -> Span {
   spell.in_week(start + week_micros)
 }
 
+// Whether the shop ever stays closed for more than so many microseconds between two spells.
+pub fn Week.has_break_over(self, length: Int) -> Bool {
+  var closed = @spells[@spells.size - 1].closes.micros() - week_micros
+  for spell in @spells {
+    if spell.opens.micros() - closed > length { return true }
+    closed = spell.closes.micros()
+  }
+
+  false
+}
+
 // Reads a clock that runs only during spells, and shows zero at `begins`.
 pub fn Week.clock_at(self, time: Time) -> Int {
   weeks = (time - @begins.micros()).floor_div(week_micros)
