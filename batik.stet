@@ -284,7 +284,9 @@ export fn Workshop.work_lists(self, now: Moment) -> WorkLists {
 
   // No cloth that's ready for a dip is made late by waiting for company.
   claim every number, cloth in @cloths {
-    if cloth.need() is :dip(dye) and @schedule.latest_start(cloth) <= now {
+    if cloth.need() is :dip(dye)
+        and @schedule.latest_start(cloth) <= now
+        and not @schedule.holds_back(cloth, now) {
       result.dips[dye].has_a_bath_for(job_for(number, cloth, @schedule))
     }
   }
@@ -292,15 +294,16 @@ export fn Workshop.work_lists(self, now: Moment) -> WorkLists {
   // A shop that sleeps until `changes_at` misses no cloth's latest start, and doesn't spin.
   claim every number, cloth in @cloths {
     if cloth.need() is :dip(dye)
+        and now < @schedule.latest_start(cloth)
         and not result.dips[dye].has_a_bath_for(job_for(number, cloth, @schedule)) {
       result.changes_at is some(change) and change <= @schedule.latest_start(cloth)
     }
   }
 
   claim if result.changes_at is some(change) { change > now }
-  claim is_first_change(result.changes_at, result.dips, @vats)
+  claim is_first_change(result.changes_at, result.dips, @vats, @schedule.next_change(@cloths, now))
 
-  WorkLists.new(by_urgency(@cloths, @schedule), @vats, @is_raining, now)
+  WorkLists.new(by_urgency(@cloths, @schedule), @cloths, @vats, @schedule, @is_raining, now)
 }
 
 // Returns a copy of a cloth's steps, and where it is in them.

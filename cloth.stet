@@ -142,6 +142,13 @@ spec fn top_dye_after(finished: [Step]) -> Int? {
   }
 }
 
+// Returns how long the dip takes that the cloth is ready for, if it's ready for one.
+pub fn Cloth.dip_time(self) -> Duration? {
+  claim result == if @need() is :dip(_) { some(@steps[@done].takes) } else { none }
+
+  if @need() is :dip(_) { @steps[@done].takes } else { none }
+}
+
 // Returns the dye that the cloth is ready to go into.
 pub fn Cloth.dye_wanted(self) -> Int fails Refusal {
   match @need() {

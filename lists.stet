@@ -1,8 +1,9 @@
 // Sorts the jobs into work lists.
 
 import ./batching { Dips, gather }
-import ./cloth { Need }
+import ./cloth { Cloth, Need }
 import ./jobs { Job, are_by_urgency, needing }
+import ./schedule { Schedule }
 import ./vat { Vat, can_take }
 
 // Each unfinished cloth is on exactly one list, and each list has the most urgent cloth first.
@@ -18,9 +19,11 @@ pub data WorkLists {
   boil: List<Job>,
   // These would be on `dry` if it weren't raining.
   waiting_for_sun: List<Job>,
+  // These are ready for a dip, in any dye, but the shop is closed or closes too soon for it.
+  waiting_for_opening: List<Job>,
   // When these lists will change even if nothing is reported, so ask again then. That's when a
-  // waiting cloth reaches its latest start, a bath that has cloths listed for it goes stale, or a
-  // dye's `reordered_until` comes.
+  // waiting cloth reaches its latest start, a bath that has cloths listed for it goes stale, a
+  // dye's `reordered_until` comes, or a cloth joins or leaves `waiting_for_opening`.
   changes_at: Moment?,
 }
 
@@ -28,7 +31,11 @@ pub data WorkLists {
 pub spec fn WorkLists.under(self, need: Need) -> [Job] {
   match need {
     :wax => @wax
-    :dip(dye) => if 0 <= dye < @dips.size { @dips[dye].all_jobs() } else { [] }
+    :dip(dye) => if 0 <= dye < @dips.size {
+      @dips[dye].all_jobs() + @waiting_for_opening.filter(job => job.need == need)
+    } else {
+      []
+    }
     :soak => @soak
     :dry => @dry + @waiting_for_sun
     :judgment => @judge
@@ -44,25 +51,35 @@ pub spec fn WorkLists.is_by_urgency(self) -> Bool {
     and are_by_urgency(@judge)
     and are_by_urgency(@boil)
     and are_by_urgency(@waiting_for_sun)
+    and are_by_urgency(@waiting_for_opening)
     and every dips in @dips { dips.is_by_urgency() }
 }
 
-pub fn WorkLists.new(jobs: [Job], vats: [Vat], is_raining: Bool, now: Moment) -> WorkLists {
+pub fn WorkLists.new(
+  jobs: [Job],
+  cloths: [Cloth],
+  vats: [Vat],
+  schedule: Schedule,
+  is_raining: Bool,
+  now: Moment,
+) -> WorkLists {
   proved require every job in jobs {
     if job.need is :dip(dye) { can_take(vats, dye, job.grams) }
   }
 
+  proved require every job in jobs { 0 <= job.cloth < cloths.size }
   proved require are_by_urgency(jobs)
   claim result.dips.size == vats.size
   claim result.is_by_urgency()
-  claim is_first_change(result.changes_at, result.dips, vats)
+  claim is_first_change(result.changes_at, result.dips, vats, schedule.next_change(cloths, now))
 
   claim every need: Need {
     need is :nothing or is_permutation(result.under(need), needing(jobs, need))
   }
 
-  dips = List.filled_by(vats.size, dye => gather(needing(jobs, :dip(dye)), vats[dye], now))
-  changes_at = next_change(dips, vats)
+  (may_go_on, waiting_for_opening) = hold_back(jobs, cloths, schedule, now)
+  dips = List.filled_by(vats.size, dye => gather(needing(may_go_on, :dip(dye)), vats[dye], now))
+  changes_at = next_change(dips, vats, schedule.next_change(cloths, now))
   wet = needing(jobs, :dry)
   WorkLists {
     wax: needing(jobs, :wax),
@@ -72,13 +89,31 @@ pub fn WorkLists.new(jobs: [Job], vats: [Vat], is_raining: Bool, now: Moment) ->
     judge: needing(jobs, :judgment),
     boil: needing(jobs, :boil),
     waiting_for_sun: if is_raining { wet } else { [] },
+    waiting_for_opening,
     changes_at,
   }
 }
 
-fn next_change(dips: [Dips], vats: [Vat]) -> Moment? {
+// Returns the jobs that the hours don't hold back, and those that they do.
+fn hold_back(
+  jobs: [Job],
+  cloths: [Cloth],
+  schedule: Schedule,
+  now: Moment,
+) -> (List<Job>, List<Job>) {
+  proved require every job in jobs { 0 <= job.cloth < cloths.size }
+
+  var may_go_on = List<Job>(), held = List<Job>()
+  for job in jobs {
+    if schedule.holds_back(cloths[job.cloth], now) { held.push(job) } else { may_go_on.push(job) }
+  }
+
+  (may_go_on, held)
+}
+
+fn next_change(dips: [Dips], vats: [Vat], by_hours: Moment?) -> Moment? {
   require dips.size == vats.size
-  claim is_first_change(result, dips, vats)
+  claim is_first_change(result, dips, vats, by_hours)
 
   var changes = List<Moment>()
   for dye, vat in vats {
@@ -104,18 +139,21 @@ fn next_change(dips: [Dips], vats: [Vat]) -> Moment? {
     if dips[dye].reordered_until is some(until) { changes.push(until) }
   }
 
+  if by_hours is some(change) { changes.push(change) }
   changes.min()
 }
 
-// Whether `change` is the first time at which any dye's plan changes, or none if none ever does.
-pub spec fn is_first_change(change: Moment?, dips: [Dips], vats: [Vat]) -> Bool {
+// Whether `change` is the first time at which any dye's plan changes or the hours change the lists,
+// or none if there's no such time.
+pub spec fn is_first_change(change: Moment?, dips: [Dips], vats: [Vat], by_hours: Moment?) -> Bool {
   dips.size == vats.size
     and (every dye, vat in vats {
       every moment: Moment {
         if dips[dye].changes_at(vat, moment) { change is some(first) and first <= moment }
       }
     })
+    and (if by_hours is some(moment) { change is some(first) and first <= moment })
     and if change is some(first) {
-      any dye, vat in vats { dips[dye].changes_at(vat, first) }
+      by_hours == first or any dye, vat in vats { dips[dye].changes_at(vat, first) }
     }
 }

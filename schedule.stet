@@ -59,14 +59,24 @@ fn Schedule.latest_begin(self, step: Step, end: Moment) -> Moment {
   }
 }
 
+// Whether a cloth is ready for a dip, but has to wait for the shop to open.
+pub fn Schedule.holds_back(self, cloth: Cloth, now: Moment) -> Bool {
+  cloth.dip_time() is some(takes) and not @allows_dip(takes, now)
+}
+
+// Returns the next moment at which `holds_back` changes its answer for any of these cloths.
+pub fn Schedule.next_change(self, cloths: [Cloth], now: Moment) -> Moment? {
+  @next_change_for(cloths.filter_map(cloth => cloth.dip_time()), now)
+}
+
 // Whether a dip that takes so long may be listed at `now`.
-pub fn Schedule.allows_dip(self, takes: Duration, now: Moment) -> Bool {
+fn Schedule.allows_dip(self, takes: Duration, now: Moment) -> Bool {
   hours = @hours else return true
   now.micros() + attended(takes, hours) < hours.last_spell(now).closes + lifting_micros
 }
 
 // Returns the next moment at which `allows_dip` changes its answer for any of these dips.
-pub fn Schedule.next_change_for(self, dips: [Duration], now: Moment) -> Moment? {
+fn Schedule.next_change_for(self, dips: [Duration], now: Moment) -> Moment? {
   hours = try @hours
   time_left = hours.last_spell(now).closes + lifting_micros - now.micros()
   lengths = dips.map(takes => attended(takes, hours))

@@ -19,7 +19,8 @@ fn shop_with(recipe: [Step], due: Moment) -> Workshop {
 fn latest_start(shop: Workshop) -> Moment {
   lists = shop.work_lists(earliest)
   dips = lists.dips[0]
-  jobs = lists.wax + lists.dry + lists.judge + dips.waiting + dips.new_baths.join([])
+  ready = dips.waiting + dips.new_baths.join([]) + lists.waiting_for_opening
+  jobs = lists.wax + lists.dry + lists.judge + ready
   jobs[0].latest_start
 }
 

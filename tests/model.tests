@@ -154,6 +154,7 @@ fn Model.lists(self, now: Moment) -> WorkLists {
     judge: @jobs(:judgment),
     boil: @jobs(:boil),
     waiting_for_sun: if @is_raining { @jobs(:dry) } else { [] },
+    waiting_for_opening: [],
     changes_at: none,
   }
 }

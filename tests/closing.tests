@@ -1,0 +1,99 @@
+// The lists near closing, in a shop that's open from 08:00 to 16:00, Monday to Saturday.
+
+import ../batik { Workshop, no_deadline }
+import ../cloth { Step }
+import ../jobs { Job }
+import ../samples {
+  a_week, at, boil, dry, eight_to_four, indigo_dye, sat, soga, soga_dye, sun, tue, wax, wed,
+  with_lunch,
+}
+import ../week { Spell }
+
+fn dip(takes: Duration) -> Step { Step { action: :dip(0), takes } }
+
+fn shop_open(spells: [Spell] = eight_to_four) -> Workshop {
+  var shop = Workshop.new()
+  _ = shop.add_dye(indigo_dye)
+  shop.set_hours(at(0h), spells, [])
+  shop
+}
+
+fn numbers(jobs: [Job]) -> Text { jobs.map(job => "{job.cloth}").join(" ") }
+
+// Writes the cloths' numbers as "fresh bath | new baths | waiting | waiting for opening", and says
+// when the lists next change.
+fn outline(shop: Workshop, now: Duration) -> (Text, Duration?) {
+  lists = shop.work_lists(at(now))
+  dips = lists.dips[0]
+  columns = [
+    numbers(dips.into_fresh_bath),
+    dips.new_baths.map(batch => numbers(batch)).join(", "),
+    numbers(dips.waiting),
+    numbers(lists.waiting_for_opening),
+  ]
+
+  (columns.join("|"), lists.changes_at.map(change => change - at(0h)))
+}
+
+test "a cloth waits for company, then gets a bath, and then waits for opening" {
+  var shop = shop_open()
+  _ = shop.add_cloth([dip(20m), Step { action: :dry, takes: 90m }], 300, at(wed + 8h))
+  expect outline(shop, tue + 15h) == ("||0|", tue + 15h + 40m)
+  expect outline(shop, tue + 15h + 41m) == ("|0||", tue + 15h + 55m)
+  expect outline(shop, tue + 15h + 55m) == ("|||0", wed + 8h)
+
+  // The shop may work late all the same.
+  shop.mix_bath(0, at(tue + 20h))
+  shop.immerse(0, at(tue + 20h))
+}
+
+test "a cloth that's waiting for opening counts toward no batch" {
+  var shop = shop_open()
+  for takes in [20m, 2h] { _ = shop.add_cloth([dip(takes)], 400, no_deadline) }
+  expect outline(shop, sat + 14h) == ("|1 0||", sat + 14h + 15m)
+  expect outline(shop, sat + 14h + 15m) == ("||0|1", sat + 15h + 55m)
+  expect outline(shop, sat + 15h + 55m) == ("|||1 0", a_week + 8h)
+  expect outline(shop, a_week + 8h).0 == "|1 0||"
+}
+
+test "an overnight dip may go in until 15 minutes after closing" {
+  var shop = shop_open()
+  _ = shop.add_cloth([dip(12h)], 700, at(wed + 12h))
+  expect outline(shop, tue + 16h + 14m) == ("|0||", tue + 16h + 15m)
+  expect outline(shop, tue + 16h + 15m) == ("|||0", wed + 8h)
+}
+
+test "the lists don't change for a spell that's too short for the dip" {
+  var shop = shop_open(with_lunch)
+  _ = shop.add_cloth([dip(3h + 30m)], 700, at(wed + 16h))
+  expect outline(shop, tue + 8h + 45m) == ("|||0", wed + 8h)
+}
+
+test "a cloth that's waiting for opening stays out of a fresh bath, which goes stale overnight" {
+  var shop = shop_open()
+  _ = shop.add_cloth([dip(20m)], 100, no_deadline)
+  shop.mix_bath(0, at(15h))
+  expect outline(shop, 15h) == ("0|||", 15h + 55m)
+  expect outline(shop, 16h) == ("|||0", tue + 8h)
+  expect outline(shop, tue + 8h).0 == "||0|"
+}
+
+test "all dyes share the list, with the most urgent cloth first" {
+  var shop = shop_open()
+  _ = shop.add_dye(soga_dye)
+  for (step, due) in [(dip(20m), sat), (soga, wed), (dip(20m), tue), (soga, sat)] {
+    _ = shop.add_cloth([step], 100, at(due))
+  }
+
+  expect outline(shop, sun) == ("|||2 1 0 3", a_week + 8h)
+}
+
+test "the other lists keep their cloths at any hour" {
+  var shop = shop_open()
+  for step in [wax, dry, boil, boil, dip(20m)] { _ = shop.add_cloth([step], 100, at(wed)) }
+  shop.approve_shade(3)
+  shop.mix_bath(0, at(9h))
+  shop.immerse(4, at(9h))
+  expect shop.work_lists(at(sun)) == shop.work_lists(at(9h))
+  expect shop.work_lists(at(sun)).changes_at is none
+}
