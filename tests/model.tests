@@ -2,6 +2,7 @@
 // answers out of that, and it calls none of the library's code.
 
 import random
+import ./calendar { Calendar, random_hours }
 import ../batik { Progress, Workshop }
 import ../batching { Dips }
 import ../cloth { Action, Need, Step }
@@ -12,7 +13,16 @@ import ../samples { at }
 import ../vat { Bath, Dye }
 
 type Entry = went_in | finished(Step) | approved | too_pale
-type Piece { grams: u32, due: Moment, to_do: List<Step>, diary: List<Entry> = [] }
+
+// `latest_start` is slow to find, so it's only found again when the steps or the calendar change.
+type Piece {
+  grams: u32,
+  due: Moment,
+  to_do: List<Step>,
+  latest_start: Moment,
+  diary: List<Entry> = [],
+}
+
 type Tub { mixed_at: Moment, contents: List<u32> = [] }
 
 type Model {
@@ -20,7 +30,7 @@ type Model {
   dyes: List<Dye> = [],
   tubs: Map<Int, Tub> = Map(),
   is_raining: Bool = false,
-  spare_time: Duration = 0s,
+  calendar: Calendar = Calendar {},
 }
 
 fn Piece.finished(self) -> List<Step> {
@@ -85,16 +95,29 @@ fn Model.fresh_bath(self, dye: Int, now: Moment) -> Bath? {
 // How many grams a dye's bath can still take.
 fn Model.room(self, dye: Int, now: Moment) -> Int { @fresh_bath(dye, now)?.strength_left else 0 }
 
-fn Model.jobs(self, need: Need) -> List<Job> {
+fn Model.jobs(self, need: Need) -> List<Job> { @all_jobs().filter(job => job.need == need) }
+
+fn Model.all_jobs(self) -> List<Job> {
   var jobs = List<Job>()
   for cloth, piece in @pieces {
-    if piece.need() != need { continue }
-    latest_start = piece.due - @spare_time - piece.to_do.sum(step => step.takes.seconds()) * 1s
+    (need, latest_start) = (piece.need(), piece.latest_start)
     job = Job { cloth, step: piece.steps_done(), need, grams: piece.grams, latest_start }
     jobs.insert(jobs.count(earlier => earlier.latest_start <= latest_start), job)
   }
 
   jobs
+}
+
+fn Model.waits_for_opening(self, job: Job, now: Moment) -> Bool {
+  job.need is :dip(_) and not @calendar.may_dip(@pieces[job.cloth].to_do[0], now)
+}
+
+fn Model.set_calendar(edit self, take calendar: Calendar) {
+  for edit piece in @pieces {
+    piece.latest_start = calendar.latest_start(piece.to_do, piece.due)
+  }
+
+  @calendar = calendar
 }
 
 fn total(jobs: [Job]) -> Int { jobs.sum(job => Int(job.grams)) }
@@ -133,7 +156,8 @@ fn load_well(
 }
 
 fn Model.dips(self, dye: Int, now: Moment) -> Dips {
-  var waiting = @jobs(:dip(dye)), new_baths = List<List<Job>>(), objections = List<Moment>()
+  var waiting = @jobs(:dip(dye)).filter(job => not @waits_for_opening(job, now))
+  var new_baths = List<List<Job>>(), objections = List<Moment>()
   into_fresh_bath = load_well(edit waiting, edit objections, @room(dye, now), @dyes[dye], now)
   while not waiting.is_empty() {
     is_late = waiting.any(job => now >= job.latest_start)
@@ -154,7 +178,7 @@ fn Model.lists(self, now: Moment) -> WorkLists {
     judge: @jobs(:judgment),
     boil: @jobs(:boil),
     waiting_for_sun: if @is_raining { @jobs(:dry) } else { [] },
-    waiting_for_opening: [],
+    waiting_for_opening: @all_jobs().filter(job => @waits_for_opening(job, now)),
     changes_at: none,
   }
 }
@@ -191,6 +215,7 @@ fn Model.hear(edit self, cloth: Int, report: Report, now: Moment) -> Refusal? {
     }
   }
 
+  piece.latest_start = @calendar.latest_start(piece.to_do, piece.due)
   @pieces[cloth] = piece
   none
 }
@@ -221,15 +246,18 @@ fn random_dye(edit rng: random.Rng) -> Dye {
 }
 
 // A recipe favors one dye, so that it often has several dips in it that take different times.
-fn random_piece(edit rng: random.Rng, dye_count: Int, now: Moment) -> Piece {
-  main = Action.dip(rng.below(dye_count))
+fn random_piece(edit rng: random.Rng, model: Model, now: Moment) -> Piece {
+  main = Action.dip(rng.below(model.dyes.size))
   var to_do = List<Step>()
   for _ in 0..=rng.below(6) {
-    actions = [Action.wax, main, main, :dip(rng.below(dye_count)), :dry, :dry, :boil]
-    to_do.push(Step { action: actions[rng.below(actions.size)], takes: 15m * rng.below(9) })
+    actions = [Action.wax, main, main, :dip(rng.below(model.dyes.size)), :dry, :dry, :boil]
+    takes = [15m, 15m, 5m][rng.below(3)] * rng.below(9)
+    to_do.push(Step { action: actions[rng.below(actions.size)], takes })
   }
 
-  Piece { grams: u32(100 + 100 * rng.below(8)), due: now + 15m * rng.below(100), to_do }
+  due = now + 15m * rng.below(100)
+  latest_start = model.calendar.latest_start(to_do, due)
+  Piece { grams: u32(100 + 100 * rng.below(8)), due, to_do, latest_start }
 }
 
 fn random_report(edit rng: random.Rng, piece: Piece) -> Report {
@@ -263,6 +291,7 @@ fn expect_agreement(shop: Workshop, model: Model, now: Moment) {
 test "the library agrees with the model, through days of right and wrong reports" (seed: u64) {
   var rng = random.new(seed), shop = Workshop.new(), model = Model {}, now = at(0h)
   dyes_wanted = 1 + rng.below(6)
+  gives_hours = rng.below(2) == 0
 
   for _ in 0..300 {
     // Some of the dyes arrive when the work is under way.
@@ -274,7 +303,7 @@ test "the library agrees with the model, through days of right and wrong reports
 
     match rng.below(16) {
       0 => {
-        piece = random_piece(edit rng, model.dyes.size, now)
+        piece = random_piece(edit rng, model, now)
         expect shop.add_cloth(piece.to_do, piece.grams, piece.due) == model.pieces.size
         model.pieces.push(piece)
       }
@@ -289,8 +318,14 @@ test "the library agrees with the model, through days of right and wrong reports
       }
       3 | 4 => now += 15m * (rng.below(12) - 1)  // Now and then the clock is set back.
       5 if rng.below(4) == 0 => {
-        model.spare_time = 15m * rng.below(12)
-        shop.set_spare_time(model.spare_time)
+        spare_time = 15m * rng.below(12)
+        shop.set_spare_time(spare_time)
+        model.set_calendar(Calendar { ..model.calendar, spare_time })
+      }
+      6 if gives_hours and rng.below(4) == 0 => {
+        hours = random_hours(edit rng)
+        shop.set_hours(hours.week_begins, hours.spells, hours.holidays)
+        model.set_calendar(Calendar { ..hours, spare_time: model.calendar.spare_time })
       }
       else => {
         if model.pieces.is_empty() { continue }

@@ -1,0 +1,114 @@
+// A slow model of the shop's hours, from the ticket's words. It only ever works forward, a spell at
+// a time, and finds a latest start by trying. It calls none of the library's code.
+
+import random
+import ../cloth { Step }
+import ../hours { Holiday }
+import ../samples { a_week, at }
+import ../week { Spell }
+
+// With no spells, the shop is always open.
+pub data Calendar {
+  week_begins: Moment = at(0h),
+  spells: List<Spell> = [],
+  holidays: List<Holiday> = [],
+  spare_time: Duration = 0s,
+}
+
+// Spells are numbered from the first one in the week that was given. One that's canceled is none.
+fn Calendar.spell(self, number: Int) -> (Moment, Moment)? {
+  begins = @week_begins + a_week * number.floor_div(@spells.size)
+  spell = @spells[number.floor_mod(@spells.size)]
+  opens = begins + spell.opens
+  if @holidays.any(holiday => holiday.begins <= opens < holiday.ends) { return none }
+  (opens, begins + spell.closes)
+}
+
+fn Calendar.first_number_in_week_of(self, moment: Moment) -> Int {
+  (moment - @week_begins).micros().floor_div(a_week.micros()) * @spells.size
+}
+
+// Returns the first moment from `ready` on that has `length` left of its spell, and the closing.
+fn Calendar.next_open(self, ready: Moment, length: Duration) -> (Moment, Moment) {
+  var number = @first_number_in_week_of(ready)
+  loop {
+    if @spell(number) is some((opens, closes)) and max(opens, ready) + length <= closes {
+      return (max(opens, ready), closes)
+    }
+
+    number += 1
+  }
+}
+
+fn Calendar.is_overnight(self, step: Step) -> Bool {
+  @spells.all(spell => step.takes > spell.closes - spell.opens)
+}
+
+// Returns when a step is over, if it's begun as soon after `ready` as the hours allow.
+pub fn Calendar.end_of(self, step: Step, ready: Moment) -> Moment {
+  if @spells.is_empty() { return ready + step.takes }
+  if step.action is not :wax {
+    runs_on = step.action is :dry or @is_overnight(step)
+    return @next_open(ready, if runs_on { 0s } else { step.takes }).0 + step.takes
+  }
+
+  var left = step.takes, from = ready
+  loop {
+    (begins, closes) = @next_open(from, 0s)
+    if begins + left <= closes { return begins + left }
+    left -= closes - begins
+    from = closes + 1us
+  }
+}
+
+// Returns when some steps, and then the spare time, are over at the soonest.
+pub fn Calendar.end_of_all(self, steps: [Step], ready: Moment) -> Moment {
+  var now = ready
+  for step in steps { now = @end_of(step, now) }
+  @end_of(Step { action: :wax, takes: @spare_time }, now)
+}
+
+pub fn Calendar.latest_start(self, steps: [Step], due: Moment) -> Moment {
+  var in_time = due, too_late = due + 1us
+  while @end_of_all(steps, in_time) > due { in_time -= max(due - in_time, 24h) }
+  while too_late - in_time > 1us {
+    middle = in_time + (too_late - in_time) / 2
+    if @end_of_all(steps, middle) <= due { in_time = middle } else { too_late = middle }
+  }
+
+  in_time
+}
+
+pub fn Calendar.may_dip(self, dip: Step, now: Moment) -> Bool {
+  if @spells.is_empty() { return true }
+  ends = if @is_overnight(dip) { now } else { now + dip.takes }
+  var number = @first_number_in_week_of(now + a_week)
+  loop {
+    if @spell(number) is some((opens, closes)) and opens <= now { return ends - closes < 15m }
+    number -= 1
+  }
+}
+
+// Returns hours with no spare time. All of their times are multiples of 5 minutes, so that they
+// often tie. Some shops have only brief breaks, and some only short spells.
+pub fn random_hours(edit rng: random.Rng) -> Calendar {
+  longest_spell = [18, 100, 1000][rng.below(3)]
+  longest_break = [2, 30, 400][rng.below(3)]
+  var spells = List<Spell>(), opens = 5m * rng.below(longest_break)
+  while opens < a_week - 5m and spells.size < 20 {
+    closes = min(opens + 5m * (1 + rng.below(longest_spell)), a_week - 5m)
+    spells.push(Spell { opens, closes })
+    opens = closes + 5m * (1 + rng.below(longest_break))
+  }
+
+  week_begins = at(5m * rng.below(2016) * rng.below(2) + a_week * (rng.below(7) - 3))
+  var holidays = List<Holiday>()
+  for _ in 0..rng.below(6) {
+    near = at(a_week * (rng.below(3) - 1)) + (week_begins - at(0h)) % a_week
+    begins = near + spells[rng.below(spells.size)].opens + 5m * (rng.below(3) - 1)
+    longest = [2, 300, 4000][rng.below(3)]
+    holidays.push(Holiday { begins, ends: begins + 5m * (1 + rng.below(longest)) })
+  }
+
+  Calendar { week_begins, spells, holidays }
+}

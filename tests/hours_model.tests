@@ -1,0 +1,67 @@
+// Compares the library with the slow calendar, for one cloth and for every few minutes of a
+// fortnight. The full model seldom gets as far as a week's end or a holiday.
+
+import random
+import ./calendar { Calendar, random_hours }
+import ../batik { Workshop, no_deadline }
+import ../cloth { Action, Step }
+import ../samples { a_week, at, indigo_dye }
+
+fn shop_with(calendar: Calendar) -> Workshop {
+  var shop = Workshop.new()
+  _ = shop.add_dye(indigo_dye)
+  shop.set_hours(calendar.week_begins, calendar.spells, calendar.holidays)
+  shop.set_spare_time(calendar.spare_time)
+  shop
+}
+
+// Returns a multiple of 5 minutes, or now and then a microsecond more or less.
+fn random_time(edit rng: random.Rng, most: Duration) -> Duration {
+  (5m * rng.below(most / 5m + 1) + [0us, 0us, 0us, 1us, -1us][rng.below(5)]).abs()
+}
+
+fn random_step(edit rng: random.Rng) -> Step {
+  action = [Action.wax, :dip(0), :dry, :boil][rng.below(4)]
+  most = [10m, 2h, 12h, 100h][rng.below(4)]
+  Step { action, takes: random_time(edit rng, most) }
+}
+
+test "a latest start is the last moment from which the slow calendar is in time" (seed: u64) {
+  var rng = random.new(seed), calendar = random_hours(edit rng)
+  calendar.spare_time = random_time(edit rng, 10h) * rng.below(2)
+  for _ in 0..20 {
+    var shop = shop_with(calendar)
+    recipe = List.filled_by(1 + rng.below(4), _ => random_step(edit rng))
+    due = at(random_time(edit rng, a_week * 4) - a_week)
+    _ = shop.add_cloth(recipe, 1000, due)
+
+    lists = shop.work_lists(due)
+    ready = lists.dips[0].new_baths.join([]) + lists.waiting_for_opening
+    jobs = lists.wax + lists.dry + lists.judge + ready
+    expect jobs.map(job => job.latest_start) == [calendar.latest_start(recipe, due)]
+  }
+}
+
+test "the lists change exactly when a cloth joins or leaves those waiting for opening" (seed: u64) {
+  var rng = random.new(seed)
+  calendar = random_hours(edit rng)
+  var shop = shop_with(calendar), dips = List<Step>()
+  for _ in 0..=rng.below(3) {
+    dips.push(Step { action: :dip(0), takes: 5m * rng.below([3, 30, 200][rng.below(3)]) })
+    _ = shop.add_cloth(dips.last_items(1), 1000, no_deadline)
+  }
+
+  var lists = shop.work_lists(at(-a_week))
+  for tick in 0..2 * (a_week / 5m) {
+    now = at(5m * tick - a_week)
+    if lists.changes_at is some(change) and change <= now {
+      expect change == now and shop.work_lists(now - 1us) == lists
+      expect shop.work_lists(now).waiting_for_opening != lists.waiting_for_opening
+      lists = shop.work_lists(now)
+    }
+
+    for cloth, dip in dips {
+      expect lists.waiting_for_opening.any(job => job.cloth == cloth) != calendar.may_dip(dip, now)
+    }
+  }
+}
