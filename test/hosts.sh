@@ -20,3 +20,6 @@ diff hosts/c/shop.expected dist/shop.txt
 
 compile large -O2
 dist/large 10000 1
+
+compile far -O2
+dist/far 10000 1000 100000

@@ -139,6 +139,34 @@ static void test_each_dye_has_its_own_bath_and_list(void) {
   batik_drop_Workshop(&shop);
 }
 
+#define HOURS(count) MINUTES((count) * 60)
+
+static void test_a_dip_waits_for_the_opening_after_a_holiday(void) {
+  batik_Workshop shop;
+  batik_Workshop_new(&shop);
+  batik_Step steps[] = {dip(number(batik_Workshop_add_dye(&shop, &indigo)))};
+  int64_t cloth = number(batik_Workshop_add_cloth(&shop, RECIPE(steps), 700, HOURS(48 + 9)));
+
+  batik_Spell spells[6];
+  for (int day = 0; day < 6; day++) spells[day] = (batik_Spell){HOURS(24 * day + 8), HOURS(24 * day + 16)};
+  batik_Holiday tuesday = {.begins = HOURS(24), .ends = HOURS(48)};
+  batik_HolidaySlice holidays = {&tuesday, 1};
+  ACCEPTED(batik_Workshop_set_hours(&shop, 0, (batik_SpellSlice){spells, 6}, holidays));
+  ACCEPTED(batik_Workshop_set_spare_time(&shop, HOURS(2)));
+  memset(spells, 0, sizeof spells);  // The library has its own copy.
+  REFUSED(batik_Workshop_set_hours(&shop, 0, (batik_SpellSlice){spells, 6}, holidays), empty_spell);
+  REFUSED(batik_Workshop_set_hours(&shop, 0, (batik_SpellSlice){NULL, 0}, holidays), no_spells);
+  REFUSED(batik_Workshop_set_spare_time(&shop, -1), negative_spare_time);
+
+  batik_WorkLists lists = batik_Workshop_work_lists(&shop, HOURS(16));
+  CHECK(lists.waiting_for_opening.size == 1 && lists.waiting_for_opening.data[0].cloth == cloth);
+  CHECK(lists.waiting_for_opening.data[0].latest_start == HOURS(15) - MINUTES(15));
+  CHECK(lists.dips.data[0].new_baths.size == 0);
+  CHECK(lists.changes_at.is_some && lists.changes_at.value == HOURS(48 + 8));
+  batik_drop_WorkLists(&lists);
+  batik_drop_Workshop(&shop);
+}
+
 #define LAST_TIME (INT64_C(1) << 59)
 #define LONGEST_DURATION (INT64_C(1) << 60)
 
@@ -194,6 +222,7 @@ int main(void) {
   test_a_lone_cloth_waits_until_its_latest_start();
   test_a_light_cloth_gives_way_to_a_heavy_one();
   test_each_dye_has_its_own_bath_and_list();
+  test_a_dip_waits_for_the_opening_after_a_holiday();
   test_the_furthest_times_do_not_wrap_around();
   test_an_argument_out_of_range_stops_the_call();
   test_a_refusal_has_a_message();
