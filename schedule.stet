@@ -61,11 +61,12 @@ fn Schedule.latest_begin(self, step: Step, end: Moment) -> Moment {
 
 // Whether a cloth is ready for a dip, but has to wait for the shop to open.
 pub fn Schedule.holds_back(self, cloth: Cloth, now: Moment) -> Bool {
-  cloth.dip_time() is some(takes) and not @allows_dip(takes, now)
+  @hours is not none and cloth.dip_time() is some(takes) and not @allows_dip(takes, now)
 }
 
 // Returns the next moment at which `holds_back` changes its answer for any of these cloths.
 pub fn Schedule.next_change(self, cloths: [Cloth], now: Moment) -> Moment? {
+  if @hours is none { return none }
   @next_change_for(cloths.filter_map(cloth => cloth.dip_time()), now)
 }
 
