@@ -22,9 +22,18 @@ pub type Week {
   // The open time in a week before each spell, and then in the whole week.
   open_before: List<Int>,
 }
+  claim are_a_week(@spells)
+  claim every spell in @spells { spell.length() <= @longest }
+  claim any spell in @spells { spell.length() == @longest }
+  claim adds_up(@open_before, @spells)
 
 pub fn Week.new(begins: Moment, spells: [Spell]) -> Week fails Refusal {
+  claim succeeds == are_a_week(spells)
+  claim if succeeds { result.begins == begins and result.spells == spells }
+
   for at, spell in spells {
+    invariant are_in_order(spells[..at])
+
     if spell.opens < 0s or spell.closes >= 7 * 24h { fail :spell_outside_week }
     if spell.closes <= spell.opens { fail :empty_spell }
     if at > 0 and spell.opens <= spells[at - 1].closes { fail :spells_out_of_order }
@@ -32,12 +41,26 @@ pub fn Week.new(begins: Moment, spells: [Spell]) -> Week fails Refusal {
 
   longest = spells.map(spell => spell.length()).max() else fail :no_spells
   var open_before: List<Int> = [0]
-  for at, spell in spells { open_before.push(open_before[at] + spell.length()) }
+  for at, spell in spells {
+    invariant adds_up(open_before, spells[..at])
+
+    open_before.push(open_before[at] + spell.length())
+  }
+
   Week { begins, spells, longest, open_before }
 }
 
 // Returns the last spell that opens at or before `time`, of those that are at least so long.
 pub fn Week.last_spell(self, time: Time, at_least: Int = 0) -> Span {
+  proved require at_least <= @longest
+  claim @has(result) and result.lasts(at_least) and time - week_micros < result.opens <= time
+  claim result.opens < result.closes < result.opens + week_micros
+  claim every other: Span {
+    if @has(other) and other.lasts(at_least) and other.opens <= time {
+      other == result or other.closes < result.opens
+    }
+  }
+
   start = @start_of(time)
   opened = @spells[..@opened_by(time - start)]
   if opened.last_where(spell => spell.length() >= at_least) is some(spell) {
@@ -50,6 +73,12 @@ pub fn Week.last_spell(self, time: Time, at_least: Int = 0) -> Span {
 
 // Returns the first spell that opens at or after `time`, of those that are at least so long.
 pub fn Week.next_spell(self, time: Time, at_least: Int = 0) -> Span {
+  proved require at_least <= @longest
+  claim @has(result) and result.lasts(at_least) and time <= result.opens < time + week_micros
+  claim every other: Span {
+    if @has(other) and other.lasts(at_least) and other.opens >= time { result.opens <= other.opens }
+  }
+
   start = @start_of(time)
   to_come = @spells[@opened_by(time - start - 1)..]
   if to_come.first_where(spell => spell.length() >= at_least) is some(spell) {
@@ -62,8 +91,15 @@ pub fn Week.next_spell(self, time: Time, at_least: Int = 0) -> Span {
 
 // Whether the shop ever stays closed for more than so many microseconds between two spells.
 pub fn Week.has_break_over(self, length: Int) -> Bool {
+  claim result == not @reopens_within(length)
+
   var closed = @spells[@spells.size - 1].closes.micros() - week_micros
-  for spell in @spells {
+  for at, spell in @spells {
+    invariant closed == @closing_before(at)
+    invariant every seen in 0..at {
+      @spells[seen].opens.micros() - @closing_before(seen) <= length
+    }
+
     if spell.opens.micros() - closed > length { return true }
     closed = spell.closes.micros()
   }
@@ -73,6 +109,8 @@ pub fn Week.has_break_over(self, length: Int) -> Bool {
 
 // Reads a clock that runs only during spells, and shows zero at `begins`.
 pub fn Week.clock_at(self, time: Time) -> Int {
+  claim -(1 << 61) <= result <= 1 << 61
+
   weeks = (time - @begins.micros()).floor_div(week_micros)
   offset = time - @start_of(time)
   opened = @opened_by(offset)
@@ -82,13 +120,20 @@ pub fn Week.clock_at(self, time: Time) -> Int {
 
 // Returns the last time at which that clock shows `reading`.
 pub fn Week.time_at(self, reading: Int) -> Time {
+  proved require @clock_at(-(1 << 60)) <= reading < @clock_at(1 << 60)
+  claim result < 1 << 60 and @clock_at(result) == reading and @clock_at(result + 1) == reading + 1
+
   weeks = reading.floor_div(@open_per_week())
   rest = reading.floor_mod(@open_per_week())
   at = @open_before.partition_point(open => open <= rest) - 1
   @begins.micros() + weeks * week_micros + @spells[at].opens.micros() + rest - @open_before[at]
 }
 
-fn Week.open_per_week(self) -> Int { @open_before[@spells.size] }
+fn Week.open_per_week(self) -> Int {
+  claim 0 < result < week_micros
+
+  @open_before[@spells.size]
+}
 
 // Returns when the week that `time` is in began.
 fn Week.start_of(self, time: Time) -> Int {
@@ -97,6 +142,9 @@ fn Week.start_of(self, time: Time) -> Int {
 
 // Counts the spells that have opened so far into a week.
 fn Week.opened_by(self, offset: Int) -> Int {
+  claim 0 <= result <= @spells.size
+  claim every at, spell in @spells { (at < result) == (spell.opens.micros() <= offset) }
+
   @spells.partition_point(spell => spell.opens.micros() <= offset)
 }
 
@@ -104,4 +152,71 @@ fn Spell.length(self) -> Int { @closes.micros() - @opens.micros() }
 
 fn Spell.in_week(self, start: Int) -> Span {
   Span { opens: start + @opens.micros(), closes: start + @closes.micros() }
+}
+
+// The rest of this file defines the terms that the claims use.
+
+// Whether there's at least one spell, and they keep the rules for a week.
+pub spec fn are_a_week(spells: [Spell]) -> Bool { spells.size > 0 and are_in_order(spells) }
+
+spec fn are_in_order(spells: [Spell]) -> Bool {
+  every later, spell in spells {
+    0s <= spell.opens < spell.closes < 168h
+      and every at in 0..later { spells[at].closes < spell.opens }
+  }
+}
+
+// Whether `span` is one of the spells, a whole number of weeks before or after the given week.
+pub spec fn Week.has(self, span: Span) -> Bool {
+  any spell in @spells {
+    (span.opens - @begins.micros()).floor_mod(168h.micros()) == spell.opens.micros()
+      and span.closes - span.opens == spell.closes.micros() - spell.opens.micros()
+  }
+}
+
+pub spec fn Span.lasts(self, length: Int) -> Bool { @closes - @opens >= length }
+
+pub spec fn Week.reopens_within(self, length: Int) -> Bool {
+  every at, spell in @spells { spell.opens.micros() - @closing_before(at) <= length }
+}
+
+spec fn Week.closing_before(self, at: Int) -> Int {
+  if 0 < at <= @spells.size { return @spells[at - 1].closes.micros() }
+  @spells[@spells.size - 1].closes.micros() - week_micros
+}
+
+spec fn adds_up(open_before: [Int], spells: [Spell]) -> Bool {
+  open_before.size == spells.size + 1 and open_before[0] == 0 and every at, spell in spells {
+    open_before[at + 1] == open_before[at] + spell.closes.micros() - spell.opens.micros()
+      and 0 <= open_before[at] <= spell.opens.micros()
+      and every earlier in 0..=at { open_before[earlier] <= open_before[at] }
+  }
+}
+
+// The clock runs during spells, and at no other time.
+pub proof fn Week.clock_ticks(self, time: Time) {
+  require time < 1 << 60
+  claim @clock_at(time + 1) == @clock_at(time) + if time < @last_spell(time).closes { 1 } else { 0 }
+}
+
+pub proof fn Week.clock_runs_forward(self, from: Time, until: Time) {
+  require from <= until
+  claim 0 <= @clock_at(until) - @clock_at(from) <= until - from
+  decreases until - from
+
+  if from < until {
+    @clock_runs_forward(from, until - 1)
+    @clock_ticks(until - 1)
+  }
+}
+
+pub proof fn Week.reopens_in_time(self, length: Int, time: Time) {
+  require @reopens_within(length)
+  claim time < @last_spell(time).closes + length
+}
+
+pub proof fn Week.spells_are_apart(self, one: Span, other: Span) {
+  require @has(one) and @has(other)
+  claim one.opens < one.closes
+  claim one == other or one.closes < other.opens or other.closes < one.opens
 }
