@@ -1,7 +1,7 @@
 // When the shop is open, which is in the week's spells unless a holiday cancels them.
 
 import ./refusal { Refusal }
-import ./week { Span, Spell, Time, Week }
+import ./week { Span, Spell, Time, Week, week_micros }
 
 // Cancels, whole, each spell that opens at or after `begins` and before `ends`.
 pub data Holiday { begins: Moment, ends: Moment }
@@ -20,12 +20,24 @@ pub type Hours {
   // The open time that's lost before each closure, and then to all of them.
   lost_before: List<Int>,
 }
+  claim are_apart(@closures) and every closure in @closures { closure.suits(@week) }
+  claim adds_up(@lost_before, @closures, @week)
 
 pub fn Hours.new(take week: Week, holidays: [Holiday]) -> Hours fails Refusal {
+  claim succeeds == every holiday in holidays { holiday.begins < holiday.ends }
+  claim if succeeds { result.week == old week and result.observes(holidays) }
+
   if holidays.any(holiday => holiday.ends <= holiday.begins) { fail :empty_holiday }
   closures = merged(holidays.map(holiday => closure_for(holiday, week)))
   var lost_before: List<Int> = [0]
   for at, closure in closures {
+    invariant adds_up(lost_before, closures[..at], week)
+
+    proof week.clock_runs_forward(closure.from, closure.until)
+    proof week.clock_runs_forward(
+      if at > 0 { closures[at - 1].until } else { closure.from },
+      closure.from,
+    )
     lost_before.push(lost_before[at] + week.clock_at(closure.until) - week.clock_at(closure.from))
   }
 
@@ -33,6 +45,11 @@ pub fn Hours.new(take week: Week, holidays: [Holiday]) -> Hours fails Refusal {
 }
 
 fn closure_for(holiday: Holiday, week: Week) -> Closure {
+  claim if holiday.begins < holiday.ends { result.suits(week) }
+  claim every span: Span {
+    if week.has(span) { result.covers(span.opens) == holiday.cancels(span) }
+  }
+
   Closure {
     from: week.next_spell(holiday.begins.micros()).opens,
     until: week.next_spell(holiday.ends.micros()).opens,
@@ -40,8 +57,20 @@ fn closure_for(holiday: Holiday, week: Week) -> Closure {
 }
 
 fn merged(closures: [Closure]) -> List<Closure> {
+  proved require every closure in closures { closure.from <= closure.until }
+  claim are_apart(result)
+  claim every time: Int { is_covered(time, result) == is_covered(time, closures) }
+  claim is_made_of(result, closures)
+
+  sorted = closures.sorted_by(closure => closure.from)
   var apart = List<Closure>()
-  for closure in closures.sorted_by(closure => closure.from) {
+  for at, closure in sorted {
+    invariant are_apart(apart) and is_made_of(apart, closures)
+    invariant every time: Int { is_covered(time, apart) == is_covered(time, sorted[..at]) }
+    invariant every other in apart {
+      every later in sorted[at..] { other.from <= later.from }
+    }
+
     if edit apart.last() is some(last) and closure.from <= last.until {
       last.until = max(last.until, closure.until)
     } else {
@@ -55,8 +84,31 @@ fn merged(closures: [Closure]) -> List<Closure> {
 // Returns the last spell that opens at or before `moment`, of those that are at least so many
 // microseconds long.
 pub fn Hours.last_spell(self, moment: Moment, at_least: Int = 0) -> Span {
+  proved require at_least <= @week.longest
+  claim @has(result) and result.lasts(at_least) and result.opens <= moment.micros()
+  claim first_time <= result.opens < result.closes < result.opens + week_micros
+  claim every other: Span {
+    if @has(other) and other.lasts(at_least) and other.opens <= moment.micros() {
+      other == result or other.closes < result.opens
+    }
+  }
+
   var spell = @week.last_spell(moment.micros(), at_least)
   while @closure_at(spell.opens) is some(closure) {
+    invariant @week.has(spell) and spell.lasts(at_least) and spell.opens <= moment.micros()
+    invariant first_time <= spell.opens < spell.closes < spell.opens + week_micros
+    invariant every other: Span {
+      if @has(other) and other.lasts(at_least) and other.opens <= moment.micros() {
+        other == spell or other.closes < spell.opens
+      }
+    }
+
+    decreases spell.opens - first_time
+
+    prove every other: Span {
+      if @has(other) and other.closes < spell.opens { other.opens < closure.from }
+    }
+
     spell = @week.last_spell(closure.from - 1, at_least)
   }
 
@@ -66,8 +118,25 @@ pub fn Hours.last_spell(self, moment: Moment, at_least: Int = 0) -> Span {
 // Returns the first spell that opens at or after `moment`, of those that are at least so many
 // microseconds long.
 pub fn Hours.next_spell(self, moment: Moment, at_least: Int = 0) -> Span {
+  proved require at_least <= @week.longest
+  claim @has(result) and result.lasts(at_least) and result.opens >= moment.micros()
+  claim every other: Span {
+    if @has(other) and other.lasts(at_least) and other.opens >= moment.micros() {
+      result.opens <= other.opens
+    }
+  }
+
   var spell = @week.next_spell(moment.micros(), at_least)
   while @closure_at(spell.opens) is some(closure) {
+    invariant @week.has(spell) and spell.lasts(at_least) and spell.opens >= moment.micros()
+    invariant every other: Span {
+      if @has(other) and other.lasts(at_least) and other.opens >= moment.micros() {
+        spell.opens <= other.opens
+      }
+    }
+
+    decreases max(last_time - spell.opens, 0)
+
     spell = @week.next_spell(closure.until, at_least)
   }
 
@@ -77,15 +146,41 @@ pub fn Hours.next_spell(self, moment: Moment, at_least: Int = 0) -> Span {
 // Returns the first moment, from `now` on, that's at least `margin` microseconds after the closing
 // of the spell that has opened most recently. `margin` may be negative.
 pub fn Hours.first_past_closing(self, margin: Int, now: Moment) -> Moment? {
+  proved require -week_micros <= margin <= week_micros
+  claim if result is some(first) { first >= now and @is_past_closing(margin, first) }
+  claim every moment: Moment {
+    if moment >= now and @is_past_closing(margin, moment) {
+      result is some(first) and first <= moment
+    }
+  }
+
   only_on_holidays = not @week.has_break_over(margin)
   var moment = now
   loop {
+    invariant moment >= now
+    invariant every seen: Moment {
+      if now <= seen < moment { not @is_past_closing(margin, seen) }
+    }
+
+    decreases last_time - moment.micros()
+
     spell = @last_spell(moment)
     var next = spell.closes + margin
     if next <= moment.micros() { return moment }
 
     // Another spell may have opened by then. If one always has, skip to the next holiday.
     if only_on_holidays {
+      prove every later: Moment {
+        if later >= moment and every closure in @closures {
+          closure.from <= spell.opens or later.micros() < closure.from
+        } {
+          not @is_past_closing(margin, later)
+        }
+      } by {
+        @week.reopens_in_time(margin, later.micros())
+        prove @has(@week.last_spell(later.micros()))
+      }
+
       closure = try @closures.get(@closures_begun(spell.opens))
       next = max(next, closure.from)
     }
@@ -97,20 +192,65 @@ pub fn Hours.first_past_closing(self, margin: Int, now: Moment) -> Moment? {
 // Returns the last moment, at or before `limit`, from which the shop stays open for `length`
 // microseconds. If there's none, it returns the earliest Moment.
 pub fn Hours.last_open_for(self, length: Int, limit: Moment) -> Moment {
+  proved require 0 <= length <= @week.longest
+  claim result <= limit and (result == earliest or @stays_open(result.micros(), length))
+  claim every moment: Moment {
+    if moment <= limit and @stays_open(moment.micros(), length) { moment <= result }
+  }
+
   moment_at(min(@last_spell(limit, length).closes - length, limit.micros()))
 }
 
 // Returns the last open moment that has `open_time` between it and `end`. If there's none, it
 // returns the earliest Moment.
 pub fn Hours.count_back(self, open_time: Duration, end: Moment) -> Moment {
+  proved require open_time >= 0s
+  claim result <= end and (result == earliest or @has_time_for(open_time, result, end))
+  claim every moment: Moment {
+    if @has_time_for(open_time, moment, end) { moment <= result }
+  }
+
   if open_time == 0s { return @last_open_for(0, end) }
   reading = @clock_at(end.micros()) - open_time.micros()
-  if reading < @clock_at(earliest.micros()) { earliest } else { moment_at(@time_at(reading)) }
+  prove every moment: Moment {
+    if moment <= end {
+      @open_time(moment.micros(), end.micros())
+        == @clock_at(end.micros()) - @clock_at(moment.micros())
+    }
+  } by {
+    @clock_shows_open_time(moment.micros(), end.micros())
+  }
+
+  if reading < @clock_at(earliest.micros()) {
+    prove every moment: Moment { @clock_at(moment.micros()) > reading } by {
+      @clock_shows_open_time(earliest.micros(), moment.micros())
+    }
+
+    return earliest
+  }
+
+  proof @clock_shows_open_time(-(1 << 60), earliest.micros())
+  proof @clock_shows_open_time(end.micros(), 1 << 60)
+  time = @time_at(reading)
+  proof @clock_ticks(time)
+  prove every moment: Moment {
+    (moment.micros() <= time) == (@clock_at(moment.micros()) <= reading)
+  } by {
+    if moment.micros() <= time {
+      @clock_shows_open_time(moment.micros(), time)
+    } else {
+      @clock_shows_open_time(time + 1, moment.micros())
+    }
+  }
+
+  moment_at(time)
 }
 
 // Reads a clock that runs only while the shop is open. With it, a step takes no longer to plan for
 // crossing many weeks or holidays.
 fn Hours.clock_at(self, time: Time) -> Int {
+  claim -(1 << 62) - (1 << 61) <= result <= 1 << 61
+
   begun = @closures_begun(time)
   resumed = if begun > 0 { max(time, @closures[begun - 1].until) } else { time }
   @week.clock_at(resumed) - @lost_before[begun]
@@ -118,18 +258,168 @@ fn Hours.clock_at(self, time: Time) -> Int {
 
 // Returns the last time at which that clock shows `reading`.
 fn Hours.time_at(self, reading: Int) -> Time {
+  proved require @clock_at(-(1 << 60)) <= reading < @clock_at(1 << 60)
+  claim result < 1 << 60 and @clock_at(result) == reading and @clock_at(result + 1) == reading + 1
+
   passed = @closures.partition_point(closure => @clock_at(closure.from) <= reading)
-  @week.time_at(reading + @lost_before[passed])
+
+  // The answer lies between two closures, where this clock is the week's less what has been lost.
+  spec from = if passed > 0 { @closures[passed - 1].until } else { -(1 << 60) }
+  spec until = if passed < @closures.size { @closures[passed].from } else { 1 << 60 }
+  prove @week.clock_at(from) <= reading + @lost_before[passed] < @week.clock_at(until) by {
+    @clock_between(passed, from)
+    @clock_between(passed, until)
+    if passed > 0 { @clock_between(passed - 1, @closures[passed - 1].from) }
+  }
+
+  proof @week.clock_runs_forward(-(1 << 60), from)
+  proof @week.clock_runs_forward(until, 1 << 60)
+  time = @week.time_at(reading + @lost_before[passed])
+  prove from <= time < until by {
+    if time < from { @week.clock_runs_forward(time + 1, from) }
+    if time >= until { @week.clock_runs_forward(until, time) }
+  }
+
+  proof @clock_between(passed, time)
+  proof @clock_between(passed, time + 1)
+  time
 }
 
 fn Hours.closure_at(self, time: Int) -> Closure? {
+  claim (result is not none) == is_covered(time, @closures)
+  claim if result is some(closure) { @closures.has(closure) and closure.covers(time) }
+
   closure = try @closures[..@closures_begun(time)].last()
   if time < closure.until { closure } else { none }
 }
 
 fn Hours.closures_begun(self, time: Int) -> Int {
+  claim 0 <= result <= @closures.size
+  claim every at, closure in @closures { (at < result) == (closure.from <= time) }
+
   @closures.partition_point(closure => closure.from <= time)
 }
 
 // A time before the earliest Moment becomes that.
 fn moment_at(time: Int) -> Moment { Moment.epoch() + time * 1us }
+
+// The rest of this file defines the terms that the claims use.
+
+// No spell that a search comes to opens outside these times.
+const first_time = -(1 << 59) - week_micros
+const last_time = (1 << 59) + week_micros
+
+// Whether `span` is one of the week's spells, and isn't canceled.
+pub spec fn Hours.has(self, span: Span) -> Bool {
+  @week.has(span) and not is_covered(span.opens, @closures)
+}
+
+// Whether these hours have just the spells that the holidays leave.
+pub spec fn Hours.observes(self, holidays: [Holiday]) -> Bool {
+  every span: Span {
+    @has(span) == (@week.has(span) and not any holiday in holidays { holiday.cancels(span) })
+  }
+}
+
+spec fn Holiday.cancels(self, span: Span) -> Bool {
+  @begins.micros() <= span.opens < @ends.micros()
+}
+
+// Whether one spell holds all of `length` microseconds from `time`.
+pub spec fn Hours.stays_open(self, time: Int, length: Int) -> Bool {
+  any span: Span {
+    @has(span) and span.opens <= time and time + length <= span.closes
+  }
+}
+
+// Counts the open microseconds, one by one.
+pub spec fn Hours.open_time(self, from: Int, until: Int) -> Int {
+  decreases until - from
+  claim result >= 0
+
+  if until <= from { return 0 }
+  @open_time(from, until - 1) + if @stays_open(until - 1, 1) { 1 } else { 0 }
+}
+
+pub spec fn Hours.has_time_for(self, work: Duration, begin: Moment, end: Moment) -> Bool {
+  begin <= end
+    and @stays_open(begin.micros(), 0)
+    and @open_time(begin.micros(), end.micros()) >= work.micros()
+}
+
+// Whether every spell that has opened by `moment` closed at least `margin` before it.
+pub spec fn Hours.is_past_closing(self, margin: Int, moment: Moment) -> Bool {
+  every span: Span {
+    if @has(span) and span.opens <= moment.micros() { span.closes + margin <= moment.micros() }
+  }
+}
+
+spec fn Closure.covers(self, time: Int) -> Bool { @from <= time < @until }
+
+spec fn is_covered(time: Int, closures: [Closure]) -> Bool {
+  any closure in closures { closure.covers(time) }
+}
+
+spec fn Closure.suits(self, week: Week) -> Bool {
+  earliest.micros() <= @from <= @until <= last_time
+    and week.next_spell(@from).opens == @from
+    and week.next_spell(@until).opens == @until
+}
+
+spec fn are_apart(closures: [Closure]) -> Bool {
+  every later, closure in closures {
+    closure.from <= closure.until and every at in 0..later { closures[at].until < closure.from }
+  }
+}
+
+spec fn is_made_of(joined: [Closure], parts: [Closure]) -> Bool {
+  every closure in joined {
+    (any part in parts { part.from == closure.from })
+      and any part in parts { part.until == closure.until }
+  }
+}
+
+spec fn adds_up(lost_before: [Int], closures: [Closure], week: Week) -> Bool {
+  lost_before.size == closures.size + 1 and lost_before[0] == 0 and every at, closure in closures {
+    lost_before[at + 1]
+        == lost_before[at] + week.clock_at(closure.until) - week.clock_at(closure.from)
+      and 0 <= lost_before[at + 1] <= closure.until - earliest.micros()
+  }
+}
+
+// The clock runs while the shop is open, and at no other time.
+proof fn Hours.clock_ticks(self, time: Time) {
+  require time < 1 << 60
+  claim @clock_at(time + 1) == @clock_at(time) + if @stays_open(time, 1) { 1 } else { 0 }
+
+  @week.clock_ticks(time)
+  spell = @week.last_spell(time)
+  if time < spell.closes {
+    prove every closure in @closures { closure.covers(time) == closure.covers(spell.opens) } by {
+      @week.spells_are_apart(spell, @week.next_spell(closure.from))
+      @week.spells_are_apart(spell, @week.next_spell(closure.until))
+    }
+  }
+
+  prove @stays_open(time, 1) == (time < spell.closes and @has(spell))
+  prove @stays_open(time, 1) == (time < spell.closes and not is_covered(time, @closures))
+  prove @closures_begun(time) <= @closures_begun(time + 1) <= @closures_begun(time) + 1
+}
+
+proof fn Hours.clock_between(self, passed: Int, time: Time) {
+  require 0 <= passed <= @closures.size
+  require passed == 0 or @closures[passed - 1].until <= time
+  require passed == @closures.size or time <= @closures[passed].from
+  claim @clock_at(time) == @week.clock_at(time) - @lost_before[passed]
+}
+
+proof fn Hours.clock_shows_open_time(self, from: Time, until: Time) {
+  require from <= until
+  claim @clock_at(until) - @clock_at(from) == @open_time(from, until)
+  decreases until - from
+
+  if from < until {
+    @clock_shows_open_time(from, until - 1)
+    @clock_ticks(until - 1)
+  }
+}

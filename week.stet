@@ -12,7 +12,7 @@ pub type Time = Int where -(1 << 60) <= it <= 1 << 60
 // A spell as it falls in one particular week.
 pub data Span { opens: Int, closes: Int }
 
-const week_micros = 7 * 24 * 3600 * 1_000_000
+pub const week_micros = 7 * 24 * 3600 * 1_000_000
 
 pub type Week {
   pub readonly begins: Moment,
