@@ -423,3 +423,11 @@ proof fn Hours.clock_shows_open_time(self, from: Time, until: Time) {
     @clock_ticks(until - 1)
   }
 }
+
+pub proof fn Hours.open_time_grows(self, from: Int, sooner: Int, later: Int) {
+  require sooner <= later
+  claim @open_time(from, sooner) <= @open_time(from, later)
+  decreases later - sooner
+
+  if sooner < later { @open_time_grows(from, sooner, later - 1) }
+}

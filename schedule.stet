@@ -3,7 +3,7 @@
 import ./cloth { Cloth, Step }
 import ./hours { Holiday, Hours, earliest }
 import ./refusal { Refusal }
-import ./week { Spell, Week }
+import ./week { Span, Spell, Week, are_a_week }
 
 // The crew stays for less than 15 minutes after closing, to lift cloth out.
 const lifting_micros = 15m.micros()
@@ -24,6 +24,10 @@ pub fn Schedule.new() -> Schedule {
 
 pub fn Schedule.set_hours(edit self, week_begins: Moment, spells: [Spell], holidays: [Holiday])
     fails Refusal {
+  claim succeeds == are_valid_hours(spells, holidays)
+  claim if succeeds { @has_hours(week_begins, spells, holidays) } else { self == old self }
+  claim @spare_time == old @spare_time
+
   @hours = Hours.new(Week.new(week_begins, spells), holidays)
 }
 
@@ -44,14 +48,49 @@ pub fn Schedule.latest_start(self, cloth: Cloth) -> Moment {
     result.micros() == max(cloth.due.micros() - needed, earliest.micros())
   }
 
+  claim @is_latest_start(result, cloth.steps[cloth.done..], cloth.due)
+
+  // A cloth that waits for company until then doesn't find the shop closed.
+  claim result == earliest or not @holds_back(cloth, result)
+
+  steps = cloth.steps[cloth.done..]
   var start = @latest_begin(Step { action: :wax, takes: @spare_time }, cloth.due)
-  for step in reverse cloth.steps[cloth.done..] { start = @latest_begin(step, start) }
+  for at, step in reverse steps {
+    invariant @is_latest_start(start, steps[at..], cloth.due)
+    invariant if @hours is none {
+      start.micros() == max(
+        cloth.due.micros() - micros_for(steps[at..]) - @spare_time.micros(),
+        earliest.micros(),
+      )
+    }
+
+    start = @latest_begin(step, start)
+  }
+
   start
 }
 
 // Returns the last moment at which a step can begin, to be over by `end`.
 fn Schedule.latest_begin(self, step: Step, end: Moment) -> Moment {
+  proved require step.takes >= 0s
+  claim result <= end and (result == earliest or @fits(step, result, end))
+  claim every begin: Moment {
+    every sooner: Moment {
+      if sooner <= end and @fits(step, begin, sooner) { begin <= result }
+    }
+  }
+
   hours = @hours else return end - step.takes
+  prove every begin: Moment {
+    every sooner: Moment {
+      if sooner <= end and hours.has_time_for(step.takes, begin, sooner) {
+        hours.has_time_for(step.takes, begin, end)
+      }
+    }
+  } by {
+    hours.open_time_grows(begin.micros(), sooner.micros(), end.micros())
+  }
+
   match step.action {
     :wax => hours.count_back(step.takes, end)
     :dry => hours.last_open_for(0, end - step.takes)
@@ -61,23 +100,53 @@ fn Schedule.latest_begin(self, step: Step, end: Moment) -> Moment {
 
 // Whether a cloth is ready for a dip, but has to wait for the shop to open.
 pub fn Schedule.holds_back(self, cloth: Cloth, now: Moment) -> Bool {
+  claim result == (cloth.dip_time() is some(takes) and not @is_out_in_time(takes, now))
+
   @hours is not none and cloth.dip_time() is some(takes) and not @allows_dip(takes, now)
 }
 
 // Returns the next moment at which `holds_back` changes its answer for any of these cloths.
 pub fn Schedule.next_change(self, cloths: [Cloth], now: Moment) -> Moment? {
+  claim if result is some(first) {
+    first > now and any cloth in cloths { @holds_back(cloth, first) != @holds_back(cloth, now) }
+  }
+
+  claim every cloth in cloths {
+    every later: Moment {
+      if later > now and @holds_back(cloth, later) != @holds_back(cloth, now) {
+        result is some(first) and first <= later
+      }
+    }
+  }
+
   if @hours is none { return none }
   @next_change_for(cloths.filter_map(cloth => cloth.dip_time()), now)
 }
 
 // Whether a dip that takes so long may be listed at `now`.
 fn Schedule.allows_dip(self, takes: Duration, now: Moment) -> Bool {
+  claim result == @is_out_in_time(takes, now)
+
   hours = @hours else return true
   now.micros() + attended(takes, hours) < hours.last_spell(now).closes + lifting_micros
 }
 
 // Returns the next moment at which `allows_dip` changes its answer for any of these dips.
 fn Schedule.next_change_for(self, dips: [Duration], now: Moment) -> Moment? {
+  proved require every takes in dips { takes >= 0s }
+  claim if result is some(first) {
+    first > now
+      and any takes in dips { @is_out_in_time(takes, first) != @is_out_in_time(takes, now) }
+  }
+
+  claim every takes in dips {
+    every later: Moment {
+      if later > now and @is_out_in_time(takes, later) != @is_out_in_time(takes, now) {
+        result is some(first) and first <= later
+      }
+    }
+  }
+
   hours = try @hours
   time_left = hours.last_spell(now).closes + lifting_micros - now.micros()
   lengths = dips.map(takes => attended(takes, hours))
@@ -102,7 +171,71 @@ fn Schedule.next_change_for(self, dips: [Duration], now: Moment) -> Moment? {
 // How many microseconds the shop has to stay open for a dip or a boil. One that's too long for any
 // spell is an overnight job, and only has to be begun.
 fn attended(takes: Duration, hours: Hours) -> Int {
+  claim result == if is_overnight(takes, hours) { 0 } else { takes.micros() }
+  claim result <= hours.week.longest < 168h.micros()
+
   if takes.micros() > hours.week.longest { 0 } else { takes.micros() }
+}
+
+// The rest of this file defines the terms that the claims use.
+
+pub spec fn are_valid_hours(spells: [Spell], holidays: [Holiday]) -> Bool {
+  are_a_week(spells) and every holiday in holidays { holiday.begins < holiday.ends }
+}
+
+pub spec fn Schedule.has_hours(
+  self,
+  week_begins: Moment,
+  spells: [Spell],
+  holidays: [Holiday],
+) -> Bool {
+  @hours is some(hours)
+    and hours.week.begins == week_begins
+    and hours.week.spells == spells
+    and hours.observes(holidays)
+}
+
+// Whether `start` is the last moment from which the steps can be finished, or else the earliest
+// Moment, if there's no such time.
+pub spec fn Schedule.is_latest_start(self, start: Moment, steps: [Step], due: Moment) -> Bool {
+  (start == earliest or @can_finish(steps, start, due)) and every begin: Moment {
+    if @can_finish(steps, begin, due) { begin <= start }
+  }
+}
+
+// Whether the steps can be done one after another from `begin`, with the spare time left at `due`.
+spec fn Schedule.can_finish(self, steps: [Step], begin: Moment, due: Moment) -> Bool {
+  first = steps.first() else return @fits(Step { action: :wax, takes: @spare_time }, begin, due)
+  any next: Moment {
+    @fits(first, begin, next) and @can_finish(steps[1..], next, due)
+  }
+}
+
+// Whether a step may begin at `begin`, and is then over by `end`.
+spec fn Schedule.fits(self, step: Step, begin: Moment, end: Moment) -> Bool {
+  has_run = end - begin >= step.takes
+  hours = @hours else return has_run
+  runs_on = has_run and hours.stays_open(begin.micros(), 0)
+  match step.action {
+    :wax => hours.has_time_for(step.takes, begin, end)
+    :dry => runs_on
+    :dip(_) | :boil if is_overnight(step.takes, hours) => runs_on
+    :dip(_) | :boil => has_run and hours.stays_open(begin.micros(), step.takes.micros())
+  }
+}
+
+// Whether a dip that's begun at `now` ends less than 15 minutes after the closing of a spell that
+// has opened. If any spell will do, so will the most recent one, since it closes last.
+pub spec fn Schedule.is_out_in_time(self, takes: Duration, now: Moment) -> Bool {
+  hours = @hours else return true
+  ends = now.micros() + if is_overnight(takes, hours) { 0 } else { takes.micros() }
+  any span: Span {
+    hours.has(span) and span.opens <= now.micros() and ends < span.closes + 15m.micros()
+  }
+}
+
+spec fn is_overnight(takes: Duration, hours: Hours) -> Bool {
+  every spell in hours.week.spells { takes > spell.closes - spell.opens }
 }
 
 spec fn micros_for(steps: [Step]) -> Int { steps.sum(step => step.takes.micros()) }
