@@ -177,6 +177,15 @@ pub spec fn Dips.changes_at(self, vat: Vat, moment: Moment) -> Bool {
     or @reordered_until == moment
 }
 
+// All that `gather` promises about the baths.
+pub spec fn Dips.is_sound(self, vat: Vat, now: Moment) -> Bool {
+  @overloads_no_bath(vat, now)
+    and @keeps_nobody_waiting(vat, now)
+    and @wastes_no_dye(vat, now)
+    and @mixes_no_scant_bath(vat.dye, now)
+    and @passes_nobody_over(vat, now)
+}
+
 pub spec fn Dips.overloads_no_bath(self, vat: Vat, now: Moment) -> Bool {
   fresh_bath_holds = if vat.bath is some(bath) and now < bath.stale_at {
     weight(@into_fresh_bath) <= bath.strength_left

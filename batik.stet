@@ -5,11 +5,11 @@
 must not panic
 
 import ./cloth { Cloth, Need, Step, is_workable }
-import ./hours { Holiday }
+import ./hours { Holiday, earliest }
 import ./jobs { by_urgency, job_for }
 import ./lists { WorkLists, is_first_change }
 import ./refusal { Refusal }
-import ./schedule { Schedule }
+import ./schedule { Schedule, are_valid_hours }
 import ./vat { Bath, Dye, Vat, can_take }
 import ./week { Spell }
 
@@ -240,7 +240,8 @@ export fn Workshop.set_raining(edit self, is_raining: Bool) {
 // spells that `holidays` cancel. Until this is called, the shop is always open.
 export fn Workshop.set_hours(edit self, week_begins: Moment, spells: [Spell], holidays: [Holiday])
     fails Refusal {
-  claim if fails { self == old self }
+  claim succeeds == are_valid_hours(spells, holidays)
+  claim if succeeds { @schedule.has_hours(week_begins, spells, holidays) } else { self == old self }
 
   @schedule.set_hours(week_begins, spells, holidays)
 }
@@ -282,7 +283,27 @@ export fn Workshop.work_lists(self, now: Moment) -> WorkLists {
       and result.dips[dye].passes_nobody_over(vat, now)
   }
 
-  // No cloth that's ready for a dip is made late by waiting for company.
+  // Just the ready cloths that wouldn't be out in time are waiting for opening.
+  claim every number, cloth in @cloths {
+    result.waiting_for_opening.has(job_for(number, cloth, @schedule))
+      == @schedule.holds_back(cloth, now)
+  }
+
+  // So none of those goes into a bath, or counts toward a batch.
+  claim every dips in result.dips {
+    every job in dips.all_jobs() {
+      @schedule.is_out_in_time(@cloths[job.cloth].steps[job.step].takes, now)
+    }
+  }
+
+  // No cloth that's ready for a dip is made late by waiting for company. When its latest start
+  // comes, the shop is open for its dip, unless that's so long ago that there's no such Moment.
+  claim every number, cloth in @cloths {
+    if cloth.need() is :dip(dye) and @schedule.latest_start(cloth) == now and now > earliest {
+      result.dips[dye].has_a_bath_for(job_for(number, cloth, @schedule))
+    }
+  }
+
   claim every number, cloth in @cloths {
     if cloth.need() is :dip(dye)
         and @schedule.latest_start(cloth) <= now
@@ -294,9 +315,18 @@ export fn Workshop.work_lists(self, now: Moment) -> WorkLists {
   // A shop that sleeps until `changes_at` misses no cloth's latest start, and doesn't spin.
   claim every number, cloth in @cloths {
     if cloth.need() is :dip(dye)
-        and now < @schedule.latest_start(cloth)
+        and (now < @schedule.latest_start(cloth) or not @schedule.holds_back(cloth, now))
         and not result.dips[dye].has_a_bath_for(job_for(number, cloth, @schedule)) {
       result.changes_at is some(change) and change <= @schedule.latest_start(cloth)
+    }
+  }
+
+  // Nor does it miss a cloth's joining or leaving those that are waiting for opening.
+  claim every cloth in @cloths {
+    every later: Moment {
+      if later > now and @schedule.holds_back(cloth, later) != @schedule.holds_back(cloth, now) {
+        result.changes_at is some(change) and change <= later
+      }
     }
   }
 

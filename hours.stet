@@ -221,17 +221,12 @@ pub fn Hours.count_back(self, open_time: Duration, end: Moment) -> Moment {
     @clock_shows_open_time(moment.micros(), end.micros())
   }
 
-  if reading < @clock_at(earliest.micros()) {
-    prove every moment: Moment { @clock_at(moment.micros()) > reading } by {
-      @clock_shows_open_time(earliest.micros(), moment.micros())
-    }
-
-    return earliest
+  prove every moment: Moment { @clock_at(moment.micros()) >= @clock_at(-(1 << 60)) } by {
+    @clock_shows_open_time(-(1 << 60), moment.micros())
   }
 
-  proof @clock_shows_open_time(-(1 << 60), earliest.micros())
   proof @clock_shows_open_time(end.micros(), 1 << 60)
-  time = @time_at(reading)
+  time = @time_at(reading) else return earliest
   proof @clock_ticks(time)
   prove every moment: Moment {
     (moment.micros() <= time) == (@clock_at(moment.micros()) <= reading)
@@ -256,33 +251,34 @@ fn Hours.clock_at(self, time: Time) -> Int {
   @week.clock_at(resumed) - @lost_before[begun]
 }
 
-// Returns the last time at which that clock shows `reading`.
-fn Hours.time_at(self, reading: Int) -> Time {
-  proved require @clock_at(-(1 << 60)) <= reading < @clock_at(1 << 60)
-  claim result < 1 << 60 and @clock_at(result) == reading and @clock_at(result + 1) == reading + 1
-
-  passed = @closures.partition_point(closure => @clock_at(closure.from) <= reading)
-
-  // The answer lies between two closures, where this clock is the week's less what has been lost.
-  spec from = if passed > 0 { @closures[passed - 1].until } else { -(1 << 60) }
-  spec until = if passed < @closures.size { @closures[passed].from } else { 1 << 60 }
-  prove @week.clock_at(from) <= reading + @lost_before[passed] < @week.clock_at(until) by {
-    @clock_between(passed, from)
-    @clock_between(passed, until)
-    if passed > 0 { @clock_between(passed - 1, @closures[passed - 1].from) }
+// Returns the last time at which that clock shows `reading`, or none if that's too far off.
+fn Hours.time_at(self, reading: Int) -> Time? {
+  proved require reading <= 1 << 61
+  claim if reading < @clock_at(-(1 << 60)) { result is none }
+  claim if @clock_at(-(1 << 60)) <= reading < @clock_at(1 << 60) {
+    result is some(time)
+      and time < 1 << 60
+      and @clock_at(time) == reading
+      and @clock_at(time + 1) == reading + 1
+  } by {
+    @same_time_in_week(reading, @closures_passed(reading))
   }
 
-  proof @week.clock_runs_forward(-(1 << 60), from)
-  proof @week.clock_runs_forward(until, 1 << 60)
-  time = @week.time_at(reading + @lost_before[passed])
-  prove from <= time < until by {
-    if time < from { @week.clock_runs_forward(time + 1, from) }
-    if time >= until { @week.clock_runs_forward(until, time) }
+  passed = @closures_passed(reading)
+  prove if passed > 0 { reading >= @clock_at(-(1 << 60)) } by {
+    @clock_shows_open_time(-(1 << 60), @closures[passed - 1].from)
   }
 
-  proof @clock_between(passed, time)
-  proof @clock_between(passed, time + 1)
-  time
+  @week.time_at(reading + @lost_before[passed])
+}
+
+// Counts the closures that have begun by the time that the clock leaves `reading`.
+fn Hours.closures_passed(self, reading: Int) -> Int {
+  claim 0 <= result <= @closures.size
+  claim result == 0 or @clock_at(@closures[result - 1].from) <= reading
+  claim result == @closures.size or @clock_at(@closures[result].from) > reading
+
+  @closures.partition_point(closure => @clock_at(closure.from) <= reading)
 }
 
 fn Hours.closure_at(self, time: Int) -> Closure? {
@@ -404,6 +400,35 @@ proof fn Hours.clock_ticks(self, time: Time) {
   prove @stays_open(time, 1) == (time < spell.closes and @has(spell))
   prove @stays_open(time, 1) == (time < spell.closes and not is_covered(time, @closures))
   prove @closures_begun(time) <= @closures_begun(time + 1) <= @closures_begun(time) + 1
+}
+
+// Between two closures, this clock is the week's, less what has been lost.
+proof fn Hours.same_time_in_week(self, reading: Int, passed: Int) {
+  require @clock_at(-(1 << 60)) <= reading < @clock_at(1 << 60)
+    and passed == @closures_passed(reading)
+  claim @week.time_at(reading + @lost_before[passed]) is some(time)
+    and time < 1 << 60
+    and @clock_at(time) == reading
+    and @clock_at(time + 1) == reading + 1
+
+  from = if passed > 0 { @closures[passed - 1].until } else { -(1 << 60) }
+  until = if passed < @closures.size { @closures[passed].from } else { 1 << 60 }
+  prove @week.clock_at(from) <= reading + @lost_before[passed] < @week.clock_at(until) by {
+    @clock_between(passed, from)
+    @clock_between(passed, until)
+    if passed > 0 { @clock_between(passed - 1, @closures[passed - 1].from) }
+  }
+
+  @week.clock_runs_forward(-(1 << 60), from)
+  @week.clock_runs_forward(until, 1 << 60)
+  time = @week.time_at(reading + @lost_before[passed]) else never
+  prove from <= time < until by {
+    if time < from { @week.clock_runs_forward(time + 1, from) }
+    if time >= until { @week.clock_runs_forward(until, time) }
+  }
+
+  @clock_between(passed, time)
+  @clock_between(passed, time + 1)
 }
 
 proof fn Hours.clock_between(self, passed: Int, time: Time) {

@@ -31,17 +31,21 @@ pub data WorkLists {
 pub spec fn WorkLists.under(self, need: Need) -> [Job] {
   match need {
     :wax => @wax
-    :dip(dye) => if 0 <= dye < @dips.size {
-      @dips[dye].all_jobs() + @waiting_for_opening.filter(job => job.need == need)
-    } else {
-      []
-    }
+    :dip(dye) => if 0 <= dye < @dips.size { @dips[dye].all_jobs() + @held_for(need) } else { [] }
     :soak => @soak
     :dry => @dry + @waiting_for_sun
     :judgment => @judge
     :boil => @boil
     :nothing => []
   }
+}
+
+spec fn WorkLists.held_for(self, need: Need) -> [Job] {
+  claim every job: Job {
+    result.count_of(job) == if job.need == need { @waiting_for_opening.count_of(job) } else { 0 }
+  }
+
+  @waiting_for_opening.filter(job => job.need == need)
 }
 
 pub spec fn WorkLists.is_by_urgency(self) -> Bool {
@@ -67,7 +71,10 @@ pub fn WorkLists.new(
     if job.need is :dip(dye) { can_take(vats, dye, job.grams) }
   }
 
-  proved require every job in jobs { 0 <= job.cloth < cloths.size }
+  proved require every job in jobs {
+    0 <= job.cloth < cloths.size and job.need == cloths[job.cloth].need()
+  }
+
   proved require are_by_urgency(jobs)
   claim result.dips.size == vats.size
   claim result.is_by_urgency()
@@ -77,8 +84,53 @@ pub fn WorkLists.new(
     need is :nothing or is_permutation(result.under(need), needing(jobs, need))
   }
 
+  claim every job: Job {
+    result.waiting_for_opening.has(job)
+      == (jobs.has(job) and schedule.holds_back(cloths[job.cloth], now))
+  }
+
+  claim every dye, dips in result.dips {
+    every job: Job {
+      dips.all_jobs().has(job)
+        == (jobs.has(job)
+          and job.need == :dip(dye)
+          and not schedule.holds_back(cloths[job.cloth], now))
+    }
+  }
+
+  claim every dye, vat in vats { result.dips[dye].is_sound(vat, now) }
+  claim if result.changes_at is some(change) { change > now }
+
   (may_go_on, waiting_for_opening) = hold_back(jobs, cloths, schedule, now)
   dips = List.filled_by(vats.size, dye => gather(needing(may_go_on, :dip(dye)), vats[dye], now))
+  prove every job: Job {
+    jobs.count_of(job) == may_go_on.count_of(job) + waiting_for_opening.count_of(job)
+  }
+
+  prove every dye, planned in dips {
+    every job: Job {
+      planned.all_jobs().count_of(job)
+        == if job.need == :dip(dye) { may_go_on.count_of(job) } else { 0 }
+    }
+  }
+
+  prove every dye, planned in dips {
+    every job: Job {
+      planned.all_jobs().has(job) == (job.need == :dip(dye) and may_go_on.has(job))
+    }
+  }
+
+  prove every job: Job {
+    may_go_on.has(job) == (jobs.has(job) and not schedule.holds_back(cloths[job.cloth], now))
+  }
+
+  // No dye's plan changes until after now.
+  prove every dye, vat in vats {
+    every moment: Moment {
+      if dips[dye].changes_at(vat, moment) { moment > now }
+    }
+  }
+
   changes_at = next_change(dips, vats, schedule.next_change(cloths, now))
   wet = needing(jobs, :dry)
   WorkLists {
@@ -102,9 +154,19 @@ fn hold_back(
   now: Moment,
 ) -> (List<Job>, List<Job>) {
   proved require every job in jobs { 0 <= job.cloth < cloths.size }
+  proved require are_by_urgency(jobs)
+  claim are_by_urgency(result.0) and are_by_urgency(result.1)
+  claim is_permutation(result.0 + result.1, jobs)
+  claim every job in result.0 { not schedule.holds_back(cloths[job.cloth], now) }
+  claim every job in result.1 { schedule.holds_back(cloths[job.cloth], now) }
 
   var may_go_on = List<Job>(), held = List<Job>()
-  for job in jobs {
+  for at, job in jobs {
+    invariant are_by_urgency(may_go_on) and are_by_urgency(held)
+    invariant is_permutation(may_go_on + held, jobs[..at])
+    invariant every other in may_go_on { not schedule.holds_back(cloths[other.cloth], now) }
+    invariant every other in held { schedule.holds_back(cloths[other.cloth], now) }
+
     if schedule.holds_back(cloths[job.cloth], now) { held.push(job) } else { may_go_on.push(job) }
   }
 

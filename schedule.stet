@@ -198,6 +198,7 @@ pub spec fn Schedule.has_hours(
 // Whether `start` is the last moment from which the steps can be finished, or else the earliest
 // Moment, if there's no such time.
 pub spec fn Schedule.is_latest_start(self, start: Moment, steps: [Step], due: Moment) -> Bool {
+  opaque
   (start == earliest or @can_finish(steps, start, due)) and every begin: Moment {
     if @can_finish(steps, begin, due) { begin <= start }
   }
@@ -227,6 +228,7 @@ spec fn Schedule.fits(self, step: Step, begin: Moment, end: Moment) -> Bool {
 // Whether a dip that's begun at `now` ends less than 15 minutes after the closing of a spell that
 // has opened. If any spell will do, so will the most recent one, since it closes last.
 pub spec fn Schedule.is_out_in_time(self, takes: Duration, now: Moment) -> Bool {
+  opaque
   hours = @hours else return true
   ends = now.micros() + if is_overnight(takes, hours) { 0 } else { takes.micros() }
   any span: Span {

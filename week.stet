@@ -118,15 +118,37 @@ pub fn Week.clock_at(self, time: Time) -> Int {
   weeks * @open_per_week() + @open_before[opened] - until_closing
 }
 
-// Returns the last time at which that clock shows `reading`.
-pub fn Week.time_at(self, reading: Int) -> Time {
-  proved require @clock_at(-(1 << 60)) <= reading < @clock_at(1 << 60)
-  claim result < 1 << 60 and @clock_at(result) == reading and @clock_at(result + 1) == reading + 1
+// Returns the last time at which that clock shows `reading`, or none if that's too far off.
+pub fn Week.time_at(self, reading: Int) -> Time? {
+  claim if reading < @clock_at(-(1 << 60)) { result is none }
+  claim if @clock_at(-(1 << 60)) <= reading < @clock_at(1 << 60) {
+    result is some(time)
+      and time < 1 << 60
+      and @clock_at(time) == reading
+      and @clock_at(time + 1) == reading + 1
+  }
 
   weeks = reading.floor_div(@open_per_week())
   rest = reading.floor_mod(@open_per_week())
   at = @open_before.partition_point(open => open <= rest) - 1
-  @begins.micros() + weeks * week_micros + @spells[at].opens.micros() + rest - @open_before[at]
+  prove 0 <= at < @spells.size and @open_before[at] <= rest < @open_before[at + 1]
+  offset = @spells[at].opens.micros() + rest - @open_before[at]
+  exact = i128(weeks) * week_micros + @begins.micros() + offset
+  prove if -(1 << 60) <= exact < 1 << 60 {
+    @clock_at(Time(exact)) == reading and @clock_at(Time(exact + 1)) == reading + 1
+  }
+
+  prove if exact == 1 << 60 { @clock_at(1 << 60) == reading }
+  prove if -(1 << 60) <= exact <= 1 << 60 { reading >= @clock_at(-(1 << 60)) } by {
+    @clock_runs_forward(-(1 << 60), Time(exact))
+  }
+
+  // A reading between those at the two ends of time falls in a week between theirs.
+  spec first_week = (-(1 << 60) - @begins.micros()).floor_div(week_micros)
+  spec last_week = ((1 << 60) - @begins.micros()).floor_div(week_micros)
+  prove if @clock_at(-(1 << 60)) <= reading { first_week <= weeks and -(1 << 60) <= exact }
+  prove if reading < @clock_at(1 << 60) { weeks <= last_week and exact < 1 << 60 }
+  Time.of(exact)
 }
 
 fn Week.open_per_week(self) -> Int {
@@ -151,6 +173,8 @@ fn Week.opened_by(self, offset: Int) -> Int {
 fn Spell.length(self) -> Int { @closes.micros() - @opens.micros() }
 
 fn Spell.in_week(self, start: Int) -> Span {
+  proved require -(1 << 61) <= start <= 1 << 61
+
   Span { opens: start + @opens.micros(), closes: start + @closes.micros() }
 }
 
