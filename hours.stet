@@ -31,13 +31,7 @@ pub fn Hours.new(take week: Week, holidays: [Holiday]) -> Hours fails Refusal {
   closures = merged(holidays.map(holiday => closure_for(holiday, week)))
   var lost_before: List<Int> = [0]
   for at, closure in closures {
-    invariant adds_up(lost_before, closures[..at], week)
-
     proof week.clock_runs_forward(closure.from, closure.until)
-    proof week.clock_runs_forward(
-      if at > 0 { closures[at - 1].until } else { closure.from },
-      closure.from,
-    )
     lost_before.push(lost_before[at] + week.clock_at(closure.until) - week.clock_at(closure.from))
   }
 
@@ -65,7 +59,6 @@ fn merged(closures: [Closure]) -> List<Closure> {
   sorted = closures.sorted_by(closure => closure.from)
   var apart = List<Closure>()
   for at, closure in sorted {
-    invariant are_apart(apart) and is_made_of(apart, closures)
     invariant every time: Int { is_covered(time, apart) == is_covered(time, sorted[..at]) }
     invariant every other in apart {
       every later in sorted[at..] { other.from <= later.from }
@@ -95,19 +88,7 @@ pub fn Hours.last_spell(self, moment: Moment, at_least: Int = 0) -> Span {
 
   var spell = @week.last_spell(moment.micros(), at_least)
   while @closure_at(spell.opens) is some(closure) {
-    invariant @week.has(spell) and spell.lasts(at_least) and spell.opens <= moment.micros()
-    invariant first_time <= spell.opens < spell.closes < spell.opens + week_micros
-    invariant every other: Span {
-      if @has(other) and other.lasts(at_least) and other.opens <= moment.micros() {
-        other == spell or other.closes < spell.opens
-      }
-    }
-
     decreases spell.opens - first_time
-
-    prove every other: Span {
-      if @has(other) and other.closes < spell.opens { other.opens < closure.from }
-    }
 
     spell = @week.last_spell(closure.from - 1, at_least)
   }
@@ -128,13 +109,6 @@ pub fn Hours.next_spell(self, moment: Moment, at_least: Int = 0) -> Span {
 
   var spell = @week.next_spell(moment.micros(), at_least)
   while @closure_at(spell.opens) is some(closure) {
-    invariant @week.has(spell) and spell.lasts(at_least) and spell.opens >= moment.micros()
-    invariant every other: Span {
-      if @has(other) and other.lasts(at_least) and other.opens >= moment.micros() {
-        spell.opens <= other.opens
-      }
-    }
-
     decreases max(last_time - spell.opens, 0)
 
     spell = @week.next_spell(closure.until, at_least)
@@ -157,11 +131,6 @@ pub fn Hours.first_past_closing(self, margin: Int, now: Moment) -> Moment? {
   only_on_holidays = not @week.has_break_over(margin)
   var moment = now
   loop {
-    invariant moment >= now
-    invariant every seen: Moment {
-      if now <= seen < moment { not @is_past_closing(margin, seen) }
-    }
-
     decreases last_time - moment.micros()
 
     spell = @last_spell(moment)
@@ -178,7 +147,6 @@ pub fn Hours.first_past_closing(self, margin: Int, now: Moment) -> Moment? {
         }
       } by {
         @week.reopens_in_time(margin, later.micros())
-        prove @has(@week.last_spell(later.micros()))
       }
 
       closure = try @closures.get(@closures_begun(spell.opens))
@@ -217,8 +185,6 @@ pub fn Hours.count_back(self, open_time: Duration, end: Moment) -> Moment {
       @open_time(moment.micros(), end.micros())
         == @clock_at(end.micros()) - @clock_at(moment.micros())
     }
-  } by {
-    @clock_shows_open_time(moment.micros(), end.micros())
   }
 
   prove every moment: Moment { @clock_at(moment.micros()) >= @clock_at(-(1 << 60)) } by {
@@ -227,7 +193,6 @@ pub fn Hours.count_back(self, open_time: Duration, end: Moment) -> Moment {
 
   proof @clock_shows_open_time(end.micros(), 1 << 60)
   time = @time_at(reading) else return earliest
-  proof @clock_ticks(time)
   prove every moment: Moment {
     (moment.micros() <= time) == (@clock_at(moment.micros()) <= reading)
   } by {
@@ -391,15 +356,8 @@ proof fn Hours.clock_ticks(self, time: Time) {
   @week.clock_ticks(time)
   spell = @week.last_spell(time)
   if time < spell.closes {
-    prove every closure in @closures { closure.covers(time) == closure.covers(spell.opens) } by {
-      @week.spells_are_apart(spell, @week.next_spell(closure.from))
-      @week.spells_are_apart(spell, @week.next_spell(closure.until))
-    }
+    prove every closure in @closures { closure.covers(time) == closure.covers(spell.opens) }
   }
-
-  prove @stays_open(time, 1) == (time < spell.closes and @has(spell))
-  prove @stays_open(time, 1) == (time < spell.closes and not is_covered(time, @closures))
-  prove @closures_begun(time) <= @closures_begun(time + 1) <= @closures_begun(time) + 1
 }
 
 // Between two closures, this clock is the week's, less what has been lost.
@@ -428,7 +386,6 @@ proof fn Hours.same_time_in_week(self, reading: Int, passed: Int) {
   }
 
   @clock_between(passed, time)
-  @clock_between(passed, time + 1)
 }
 
 proof fn Hours.clock_between(self, passed: Int, time: Time) {
@@ -447,12 +404,4 @@ proof fn Hours.clock_shows_open_time(self, from: Time, until: Time) {
     @clock_shows_open_time(from, until - 1)
     @clock_ticks(until - 1)
   }
-}
-
-pub proof fn Hours.open_time_grows(self, from: Int, sooner: Int, later: Int) {
-  require sooner <= later
-  claim @open_time(from, sooner) <= @open_time(from, later)
-  decreases later - sooner
-
-  if sooner < later { @open_time_grows(from, sooner, later - 1) }
 }

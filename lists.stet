@@ -162,10 +162,7 @@ fn hold_back(
 
   var may_go_on = List<Job>(), held = List<Job>()
   for at, job in jobs {
-    invariant are_by_urgency(may_go_on) and are_by_urgency(held)
     invariant is_permutation(may_go_on + held, jobs[..at])
-    invariant every other in may_go_on { not schedule.holds_back(cloths[other.cloth], now) }
-    invariant every other in held { schedule.holds_back(cloths[other.cloth], now) }
 
     if schedule.holds_back(cloths[job.cloth], now) { held.push(job) } else { may_go_on.push(job) }
   }

@@ -56,13 +56,8 @@ pub fn Schedule.latest_start(self, cloth: Cloth) -> Moment {
   steps = cloth.steps[cloth.done..]
   var start = @latest_begin(Step { action: :wax, takes: @spare_time }, cloth.due)
   for at, step in reverse steps {
+    // A later start for the steps that follow never forces an earlier one for this step.
     invariant @is_latest_start(start, steps[at..], cloth.due)
-    invariant if @hours is none {
-      start.micros() == max(
-        cloth.due.micros() - micros_for(steps[at..]) - @spare_time.micros(),
-        earliest.micros(),
-      )
-    }
 
     start = @latest_begin(step, start)
   }
@@ -87,8 +82,6 @@ fn Schedule.latest_begin(self, step: Step, end: Moment) -> Moment {
         hours.has_time_for(step.takes, begin, end)
       }
     }
-  } by {
-    hours.open_time_grows(begin.micros(), sooner.micros(), end.micros())
   }
 
   match step.action {

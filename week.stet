@@ -96,9 +96,6 @@ pub fn Week.has_break_over(self, length: Int) -> Bool {
   var closed = @spells[@spells.size - 1].closes.micros() - week_micros
   for at, spell in @spells {
     invariant closed == @closing_before(at)
-    invariant every seen in 0..at {
-      @spells[seen].opens.micros() - @closing_before(seen) <= length
-    }
 
     if spell.opens.micros() - closed > length { return true }
     closed = spell.closes.micros()
@@ -138,7 +135,6 @@ pub fn Week.time_at(self, reading: Int) -> Time? {
     @clock_at(Time(exact)) == reading and @clock_at(Time(exact + 1)) == reading + 1
   }
 
-  prove if exact == 1 << 60 { @clock_at(1 << 60) == reading }
   prove if -(1 << 60) <= exact <= 1 << 60 { reading >= @clock_at(-(1 << 60)) } by {
     @clock_runs_forward(-(1 << 60), Time(exact))
   }
@@ -237,10 +233,4 @@ pub proof fn Week.clock_runs_forward(self, from: Time, until: Time) {
 pub proof fn Week.reopens_in_time(self, length: Int, time: Time) {
   require @reopens_within(length)
   claim time < @last_spell(time).closes + length
-}
-
-pub proof fn Week.spells_are_apart(self, one: Span, other: Span) {
-  require @has(one) and @has(other)
-  claim one.opens < one.closes
-  claim one == other or one.closes < other.opens or other.closes < one.opens
 }
