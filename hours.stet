@@ -1,7 +1,9 @@
 // When the shop is open, which is in the week's spells unless a holiday cancels them.
 
+part proofs/hours
+
 import ./refusal { Refusal }
-import ./week { Span, Spell, Time, Week, week_micros }
+import ./week { Span, Spell, Time, Week, end_of_time, week_micros }
 
 // Cancels, whole, each spell that opens at or after `begins` and before `ends`.
 pub data Holiday { begins: Moment, ends: Moment }
@@ -179,30 +181,8 @@ pub fn Hours.count_back(self, open_time: Duration, end: Moment) -> Moment {
   }
 
   if open_time == 0s { return @last_open_for(0, end) }
-  reading = @clock_at(end.micros()) - open_time.micros()
-  prove every moment: Moment {
-    if moment <= end {
-      @open_time(moment.micros(), end.micros())
-        == @clock_at(end.micros()) - @clock_at(moment.micros())
-    }
-  }
-
-  prove every moment: Moment { @clock_at(moment.micros()) >= @clock_at(-(1 << 60)) } by {
-    @clock_shows_open_time(-(1 << 60), moment.micros())
-  }
-
-  proof @clock_shows_open_time(end.micros(), 1 << 60)
-  time = @time_at(reading) else return earliest
-  prove every moment: Moment {
-    (moment.micros() <= time) == (@clock_at(moment.micros()) <= reading)
-  } by {
-    if moment.micros() <= time {
-      @clock_shows_open_time(moment.micros(), time)
-    } else {
-      @clock_shows_open_time(time + 1, moment.micros())
-    }
-  }
-
+  proof @counting_back_is_exact(open_time, end)
+  time = @time_at(@clock_at(end.micros()) - open_time.micros()) else return earliest
   moment_at(time)
 }
 
@@ -219,10 +199,10 @@ fn Hours.clock_at(self, time: Time) -> Int {
 // Returns the last time at which that clock shows `reading`, or none if that's too far off.
 fn Hours.time_at(self, reading: Int) -> Time? {
   proved require reading <= 1 << 61
-  claim if reading < @clock_at(-(1 << 60)) { result is none }
-  claim if @clock_at(-(1 << 60)) <= reading < @clock_at(1 << 60) {
+  claim if reading < @clock_at(-end_of_time) { result is none }
+  claim if @clock_at(-end_of_time) <= reading < @clock_at(end_of_time) {
     result is some(time)
-      and time < 1 << 60
+      and time < end_of_time
       and @clock_at(time) == reading
       and @clock_at(time + 1) == reading + 1
   } by {
@@ -230,8 +210,8 @@ fn Hours.time_at(self, reading: Int) -> Time? {
   }
 
   passed = @closures_passed(reading)
-  prove if passed > 0 { reading >= @clock_at(-(1 << 60)) } by {
-    @clock_shows_open_time(-(1 << 60), @closures[passed - 1].from)
+  prove if passed > 0 { reading >= @clock_at(-end_of_time) } by {
+    @clock_shows_open_time(-end_of_time, @closures[passed - 1].from)
   }
 
   @week.time_at(reading + @lost_before[passed])
@@ -345,63 +325,5 @@ spec fn adds_up(lost_before: [Int], closures: [Closure], week: Week) -> Bool {
     lost_before[at + 1]
         == lost_before[at] + week.clock_at(closure.until) - week.clock_at(closure.from)
       and 0 <= lost_before[at + 1] <= closure.until - earliest.micros()
-  }
-}
-
-// The clock runs while the shop is open, and at no other time.
-proof fn Hours.clock_ticks(self, time: Time) {
-  require time < 1 << 60
-  claim @clock_at(time + 1) == @clock_at(time) + if @stays_open(time, 1) { 1 } else { 0 }
-
-  @week.clock_ticks(time)
-  spell = @week.last_spell(time)
-  if time < spell.closes {
-    prove every closure in @closures { closure.covers(time) == closure.covers(spell.opens) }
-  }
-}
-
-// Between two closures, this clock is the week's, less what has been lost.
-proof fn Hours.same_time_in_week(self, reading: Int, passed: Int) {
-  require @clock_at(-(1 << 60)) <= reading < @clock_at(1 << 60)
-    and passed == @closures_passed(reading)
-  claim @week.time_at(reading + @lost_before[passed]) is some(time)
-    and time < 1 << 60
-    and @clock_at(time) == reading
-    and @clock_at(time + 1) == reading + 1
-
-  from = if passed > 0 { @closures[passed - 1].until } else { -(1 << 60) }
-  until = if passed < @closures.size { @closures[passed].from } else { 1 << 60 }
-  prove @week.clock_at(from) <= reading + @lost_before[passed] < @week.clock_at(until) by {
-    @clock_between(passed, from)
-    @clock_between(passed, until)
-    if passed > 0 { @clock_between(passed - 1, @closures[passed - 1].from) }
-  }
-
-  @week.clock_runs_forward(-(1 << 60), from)
-  @week.clock_runs_forward(until, 1 << 60)
-  time = @week.time_at(reading + @lost_before[passed]) else never
-  prove from <= time < until by {
-    if time < from { @week.clock_runs_forward(time + 1, from) }
-    if time >= until { @week.clock_runs_forward(until, time) }
-  }
-
-  @clock_between(passed, time)
-}
-
-proof fn Hours.clock_between(self, passed: Int, time: Time) {
-  require 0 <= passed <= @closures.size
-  require passed == 0 or @closures[passed - 1].until <= time
-  require passed == @closures.size or time <= @closures[passed].from
-  claim @clock_at(time) == @week.clock_at(time) - @lost_before[passed]
-}
-
-proof fn Hours.clock_shows_open_time(self, from: Time, until: Time) {
-  require from <= until
-  claim @clock_at(until) - @clock_at(from) == @open_time(from, until)
-  decreases until - from
-
-  if from < until {
-    @clock_shows_open_time(from, until - 1)
-    @clock_ticks(until - 1)
   }
 }

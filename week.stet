@@ -1,13 +1,17 @@
 // The spells in which the shop is open, week after week, if it takes no holidays.
 
+part proofs/week
+
 import ./refusal { Refusal }
 
 // An opening and a closing time, counted from the week's beginning. Both instants count as open.
 pub data Spell { opens: Duration, closes: Duration }
 
+pub const end_of_time = 1 << 60
+
 // A Moment's microseconds. The weeks run on past the first and last Moment, where its own
 // arithmetic would clamp.
-pub type Time = Int where -(1 << 60) <= it <= 1 << 60
+pub type Time = Int where -end_of_time <= it <= end_of_time
 
 // A spell as it falls in one particular week.
 pub data Span { opens: Int, closes: Int }
@@ -117,10 +121,10 @@ pub fn Week.clock_at(self, time: Time) -> Int {
 
 // Returns the last time at which that clock shows `reading`, or none if that's too far off.
 pub fn Week.time_at(self, reading: Int) -> Time? {
-  claim if reading < @clock_at(-(1 << 60)) { result is none }
-  claim if @clock_at(-(1 << 60)) <= reading < @clock_at(1 << 60) {
+  claim if reading < @clock_at(-end_of_time) { result is none }
+  claim if @clock_at(-end_of_time) <= reading < @clock_at(end_of_time) {
     result is some(time)
-      and time < 1 << 60
+      and time < end_of_time
       and @clock_at(time) == reading
       and @clock_at(time + 1) == reading + 1
   }
@@ -131,19 +135,19 @@ pub fn Week.time_at(self, reading: Int) -> Time? {
   prove 0 <= at < @spells.size and @open_before[at] <= rest < @open_before[at + 1]
   offset = @spells[at].opens.micros() + rest - @open_before[at]
   exact = i128(weeks) * week_micros + @begins.micros() + offset
-  prove if -(1 << 60) <= exact < 1 << 60 {
+  prove if -end_of_time <= exact < end_of_time {
     @clock_at(Time(exact)) == reading and @clock_at(Time(exact + 1)) == reading + 1
   }
 
-  prove if -(1 << 60) <= exact <= 1 << 60 { reading >= @clock_at(-(1 << 60)) } by {
-    @clock_runs_forward(-(1 << 60), Time(exact))
+  prove if -end_of_time <= exact <= end_of_time { reading >= @clock_at(-end_of_time) } by {
+    @clock_runs_forward(-end_of_time, Time(exact))
   }
 
   // A reading between those at the two ends of time falls in a week between theirs.
-  spec first_week = (-(1 << 60) - @begins.micros()).floor_div(week_micros)
-  spec last_week = ((1 << 60) - @begins.micros()).floor_div(week_micros)
-  prove if @clock_at(-(1 << 60)) <= reading { first_week <= weeks and -(1 << 60) <= exact }
-  prove if reading < @clock_at(1 << 60) { weeks <= last_week and exact < 1 << 60 }
+  spec first_week = (-end_of_time - @begins.micros()).floor_div(week_micros)
+  spec last_week = ((end_of_time) - @begins.micros()).floor_div(week_micros)
+  prove if @clock_at(-end_of_time) <= reading { first_week <= weeks and -end_of_time <= exact }
+  prove if reading < @clock_at(end_of_time) { weeks <= last_week and exact < end_of_time }
   Time.of(exact)
 }
 
@@ -211,26 +215,4 @@ spec fn adds_up(open_before: [Int], spells: [Spell]) -> Bool {
       and 0 <= open_before[at] <= spell.opens.micros()
       and every earlier in 0..=at { open_before[earlier] <= open_before[at] }
   }
-}
-
-// The clock runs during spells, and at no other time.
-pub proof fn Week.clock_ticks(self, time: Time) {
-  require time < 1 << 60
-  claim @clock_at(time + 1) == @clock_at(time) + if time < @last_spell(time).closes { 1 } else { 0 }
-}
-
-pub proof fn Week.clock_runs_forward(self, from: Time, until: Time) {
-  require from <= until
-  claim 0 <= @clock_at(until) - @clock_at(from) <= until - from
-  decreases until - from
-
-  if from < until {
-    @clock_runs_forward(from, until - 1)
-    @clock_ticks(until - 1)
-  }
-}
-
-pub proof fn Week.reopens_in_time(self, length: Int, time: Time) {
-  require @reopens_within(length)
-  claim time < @last_spell(time).closes + length
 }
