@@ -38,8 +38,6 @@ proof fn Hours.same_time_in_week(self, reading: Int, passed: Int) {
     if time < from { @week.clock_runs_forward(time + 1, from) }
     if time >= until { @week.clock_runs_forward(until, time) }
   }
-
-  @clock_between(passed, time)
 }
 
 proof fn Hours.clock_between(self, passed: Int, time: Time) {
@@ -69,15 +67,6 @@ proof fn Hours.counting_back_is_exact(self, work: Duration, end: Moment) {
   claim every moment: Moment {
     (moment <= end and @open_time(moment.micros(), end.micros()) >= work.micros())
       == (@time_at(reading) is some(time) and moment.micros() <= time)
-  }
-
-  prove every moment: Moment {
-    if moment <= end {
-      @open_time(moment.micros(), end.micros())
-        == @clock_at(end.micros()) - @clock_at(moment.micros())
-    }
-  } by {
-    @clock_shows_open_time(moment.micros(), end.micros())
   }
 
   prove every moment: Moment { @clock_at(moment.micros()) >= @clock_at(-end_of_time) } by {
