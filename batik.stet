@@ -289,6 +289,10 @@ export fn Workshop.work_lists(self, now: Moment) -> WorkLists {
       == @schedule.holds_back(cloth, now)
   }
 
+  claim every job in result.waiting_for_opening {
+    job.need is :dip(_) and job == job_for(job.cloth, @cloths[job.cloth], @schedule)
+  }
+
   // So none of those goes into a bath, or counts toward a batch.
   claim every dips in result.dips {
     every job in dips.all_jobs() {
