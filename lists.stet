@@ -101,27 +101,27 @@ pub fn WorkLists.new(
   claim every dye, vat in vats { result.dips[dye].is_sound(vat, now) }
   claim if result.changes_at is some(change) { change > now }
 
-  (may_go_on, waiting_for_opening) = hold_back(jobs, cloths, schedule, now)
-  dips = List.filled_by(vats.size, dye => gather(needing(may_go_on, :dip(dye)), vats[dye], now))
-  prove every job: Job {
-    jobs.count_of(job) == may_go_on.count_of(job) + waiting_for_opening.count_of(job)
-  }
-
+  waiting_for_opening = held_back(jobs, cloths, schedule, now)
+  dips = List.filled_by(
+    vats.size,
+    dye => gather(free_to_dip(jobs, dye, cloths, schedule, now), vats[dye], now),
+  )
   prove every dye, planned in dips {
     every job: Job {
       planned.all_jobs().count_of(job)
-        == if job.need == :dip(dye) { may_go_on.count_of(job) } else { 0 }
+        == if job.need == :dip(dye) {
+          jobs.count_of(job) - waiting_for_opening.count_of(job)
+        } else {
+          0
+        }
     }
   }
 
   prove every dye, planned in dips {
     every job: Job {
-      planned.all_jobs().has(job) == (job.need == :dip(dye) and may_go_on.has(job))
+      planned.all_jobs().has(job)
+        == (job.need == :dip(dye) and jobs.has(job) and not waiting_for_opening.has(job))
     }
-  }
-
-  prove every job: Job {
-    may_go_on.has(job) == (jobs.has(job) and not schedule.holds_back(cloths[job.cloth], now))
   }
 
   // No dye's plan changes until after now.
@@ -146,28 +146,43 @@ pub fn WorkLists.new(
   }
 }
 
-// Returns the jobs that the hours don't hold back, and those that they do.
-fn hold_back(
+fn held_back(jobs: [Job], cloths: [Cloth], schedule: Schedule, now: Moment) -> List<Job> {
+  proved require every job in jobs { 0 <= job.cloth < cloths.size }
+  claim if are_by_urgency(jobs) { are_by_urgency(result) }
+  claim every job: Job {
+    result.count_of(job)
+      == if jobs.has(job) and schedule.holds_back(cloths[job.cloth], now) {
+        jobs.count_of(job)
+      } else {
+        0
+      }
+  }
+
+  jobs.filter(job => schedule.holds_back(cloths[job.cloth], now))
+}
+
+// Returns the jobs that are ready for a dye, and aren't held back.
+fn free_to_dip(
   jobs: [Job],
+  dye: Int,
   cloths: [Cloth],
   schedule: Schedule,
   now: Moment,
-) -> (List<Job>, List<Job>) {
+) -> List<Job> {
   proved require every job in jobs { 0 <= job.cloth < cloths.size }
-  proved require are_by_urgency(jobs)
-  claim are_by_urgency(result.0) and are_by_urgency(result.1)
-  claim is_permutation(result.0 + result.1, jobs)
-  claim every job in result.0 { not schedule.holds_back(cloths[job.cloth], now) }
-  claim every job in result.1 { schedule.holds_back(cloths[job.cloth], now) }
-
-  var may_go_on = List<Job>(), held = List<Job>()
-  for at, job in jobs {
-    invariant is_permutation(may_go_on + held, jobs[..at])
-
-    if schedule.holds_back(cloths[job.cloth], now) { held.push(job) } else { may_go_on.push(job) }
+  claim if are_by_urgency(jobs) { are_by_urgency(result) }
+  claim every job: Job {
+    result.count_of(job)
+      == if jobs.has(job)
+          and job.need == :dip(dye)
+          and not schedule.holds_back(cloths[job.cloth], now) {
+            jobs.count_of(job)
+          } else {
+            0
+          }
   }
 
-  (may_go_on, held)
+  jobs.filter(job => job.need == :dip(dye) and not schedule.holds_back(cloths[job.cloth], now))
 }
 
 fn next_change(dips: [Dips], vats: [Vat], by_hours: Moment?) -> Moment? {
