@@ -1,5 +1,5 @@
 # Batik dye day planner
-A library for a batik workshop's C program. It says which cloths to wax, dip, dry or boil next, and gathers the ones that need the same dye into baths. The program reports what happens and asks for work lists. It keeps the screen and the clock.
+A library for a batik workshop's C program. It says which cloths to wax, dip, dry or boil next, and gathers the ones that need the same dye into baths. It plans by the shop's opening hours, with time to spare. The program reports what happens and asks for work lists. It keeps the screen and the clock.
 
 ## Build it and try it
 ```sh
@@ -57,6 +57,8 @@ Each name below begins with `batik_Workshop_`, and out/batik.h has the details.
 |-|-|
 | `add_dye` | To say how much cloth a bath can take, how much justifies mixing one, and how long it stays fresh |
 | `add_cloth` | To give a cloth's recipe, weight and due time, which may be `batik_no_deadline` |
+| `set_hours` | To give the moment at which some week begins, its open spells and any holidays. Until then, the shop is always open |
+| `set_spare_time` | To say how much open time to keep in hand before every cloth is due |
 | `work_lists` | After each report, and at the `changes_at` of the last lists |
 | `mix_bath` | A bath has been mixed |
 | `immerse` | Just before a cloth goes into a bath. If it's refused, keep the cloth out |
@@ -66,13 +68,20 @@ Each name below begins with `batik_Workshop_`, and out/batik.h has the details.
 | `progress`, `fresh_bath` | To show one cloth's steps, or what's left of a bath |
 
 - A refused call returns its reason, and `batik_message` puts that in words.
+- A ready cloth is on the list `waiting_for_opening`, and under no dye, unless its dip would end less than 15 minutes after closing. The other lists keep their cloths at any hour, so it's up to the shop not to begin a boil that won't fit. To open from 08:00 to 16:00 on Mondays, with `monday` at some Monday's 00:00:
+  ```c
+  batik_Spell spell = {.opens = 8 * 60 * MINUTE, .closes = 16 * 60 * MINUTE};
+  batik_NothingOrRefusal answer =
+    batik_Workshop_set_hours(&shop, monday, (batik_SpellSlice){&spell, 1}, (batik_HolidaySlice){NULL, 0});
+  ```
 - Weights are grams of dry cloth. Times are microseconds, from any starting point. A time beyond ±2⁵⁹, a duration beyond ±2⁶⁰ or an action or refusal of no known kind aborts the process, as does running out of memory, unless the call is inside `batik_TRY`. Even then, don't use that workshop again.
 - While a cloth with `batik_no_deadline` is waiting, `changes_at` can be thousands of years away, so cap it before you turn it into a timer's units.
 - Free lists with `batik_drop_WorkLists`, and a cloth's progress with `batik_drop_Progress`. Nothing else may use a workshop while a report is being made to it.
 - Nothing is saved. To survive a restart, log the accepted reports and make them again.
 - Planning takes about 1 ms for 1,000 cloths. Its time grows with the number of ready cloths times the number of baths that they need, so 10,000 that each need a bath take about 0.1 s.
+- With hours it takes about 5 ms for 1,000 cloths of 30 steps, however far off they're due and however long a step or a holiday is. But a dip or a boil passes one by one over spells that are too short for it, and over separate holidays that cancel the others. If 1,000 holidays in a row each cancel the week's only long enough spell, it takes 60 ms.
 
-[NOTES.md](NOTES.md) has the decisions that were made where the spec is silent.
+[NOTES.md](NOTES.md) has the rules for hours, and the decisions that were made where the spec is silent.
 
 ## What's proved
 For any series of calls, with any number of cloths and dyes:
@@ -80,13 +89,16 @@ For any series of calls, with any number of cloths and dyes:
 - **Each color is judged when it's complete, and not before.** That's when the cloth has at most been dried since a dip, and its next step is neither drying nor a dip in the same dye. Until it's approved, the cloth isn't waxed, dipped in another dye or counted as finished. Further dips can be asked for exactly while a color is complete, approved or not.
 - **Nothing is boiled, or listed for boiling, without approval.** Only `approve_shade` gives one. It's lost at a dip, a request for dips or a boil, and kept through waxing and drying.
 - **A bath is never overloaded.** A ready cloth is let in exactly when the bath is fresh and has the strength for it, and the bath loses exactly that much. No dip is finished without that. Each listed batch fits its bath too.
-- **A cloth at its latest starting time stops waiting.** If it's ready for a dip, it's listed for a bath. That time is when it's due, less what its remaining steps take.
-- **A shop that sleeps until `changes_at` misses no waiting cloth's latest start.** Nor does it sleep on while a bath that has cloths listed for it goes stale. `changes_at` is always in the future.
+- **The hours are the ones that were given.** The shop is open in the week's spells, every seven days forward and back, except for those that open during a holiday. Hours and spare time stay in force until they're replaced.
+- **A latest start is the last moment that will do.** From then, the remaining steps and the spare time can be over when the cloth is due, by the rules in NOTES.md, and from no later moment. If no moment will do, it's the earliest there is. With no hours, it's when the cloth is due, less its remaining steps and the spare time.
+- **A cloth at its latest starting time stops waiting.** If it's ready for a dip when that time comes, it's listed for a bath, and never finds the shop closed. (That leaves out a clock that shows the earliest time there is.) Any later, it's listed for a bath or is waiting for opening.
+- **No cloth is listed for a bath that it would still be in 15 minutes after closing,** overnight dips aside. Those are listed until 15 minutes after closing. A ready cloth is waiting for opening exactly when it fails this test, and the rules below about baths and batches leave them out.
+- **A shop that sleeps until `changes_at` misses no waiting cloth's latest start.** Nor does it sleep on while a bath that has cloths listed for it goes stale, or a cloth joins or leaves those waiting for opening. `changes_at` is always in the future.
 - **Baths are called for when they're justified, and only then.** A fresh bath is used until no ready cloth fits. Each new one needs enough ready cloth, or a cloth that can't wait, and the cloths that are left waiting are too few for another.
 - **No bath is called for a little cloth that could wait.** Each new batch weighs at least `worth_mixing`, or has a cloth that can't wait, or uses more than half of the bath's strength. So it can still be lighter than `worth_mixing`.
 - **Urgent cloths come first.** Each list and batch is in order of latest start, and then of when the cloths were added. A cloth is left out of a bath only if it wouldn't fit beside the more urgent ones in it, with one exception. A light cloth that can still wait may give way to one that weighs more than half of what a bath can take.
 - **Each unfinished cloth is on exactly one list,** under what it needs. Drying is held exactly while it rains.
-- **Every valid report is accepted, and no other.** That includes dyes, recipes and new baths, by the rules in NOTES.md.
+- **Every valid report is accepted, and no other.** That includes dyes, recipes, new baths, hours and spare time, by the rules in NOTES.md.
 - **A report changes only what it's about, and a refused one changes nothing.** So only `set_raining` begins or ends the rain.
 - **`progress` and `fresh_bath` tell the truth.** They give the same steps, needs and baths that the rules above go by.
 - **No call panics** on arguments that are within the ranges above, and planning always ends.
@@ -100,7 +112,8 @@ The proofs stop at the C interface, whose code Stet generates. They don't cover 
 - The reason that a refused report gives, and its message.
 - Just when a light cloth gives way, and that asking again after each report doesn't leave the bath with too little in it after all.
 - That the lists stay just the same until `changes_at`, and do differ then.
-- That a crew with hands to spare, which follows the lists, is never refused, and finishes every cloth on time if there's no rain and no further dip. The library doesn't know how many people or tubs there are.
+- That a crew with hands to spare, which follows the lists, is never refused, and finishes every cloth on time, with the spare time left, if there's no rain and no further dip. That's with hours or without. Each latest start and each set of lists is proved, but not a whole run of them. The library doesn't know how many people or tubs there are.
+- That planning stays quick. test/hosts.sh plans 10,000 waxings that each span 18,000 years and 100,000 holidays.
 - The C interface and the C programs. test/hosts.sh runs the C tests and the shop under the address and undefined-behavior sanitizers.
 
-tests/model.tests also compares the library with a slow model that shares none of its code, over random days of right and wrong reports with up to six dyes.
+tests/model.tests also compares the library with a slow model that shares none of its code, over random days of right and wrong reports with up to six dyes. Its hours are in tests/calendar.tests, which only works forward and finds a latest start by trying.
