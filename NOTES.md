@@ -20,7 +20,7 @@
 - A spell's opening and closing are counted from the week's beginning, and both instants count as open. There must be at least one spell. Each closes after it opens and before the next opens. The first opens at zero or later, and the last closes before seven days are up.
 - A holiday ends later than it begins. It cancels, whole, each spell that opens at or after its beginning and before its end. Holidays may come in any order, and may overlap.
 - Spare time is open time that's kept in hand before every cloth is due. It starts at zero, and can't be negative.
-- Hours, with their holidays, replace the last hours, and spare time the last spare time. Both apply at once to cloths already taken on. Each way of breaking their rules is refused with a reason of its own.
+- Hours, with their holidays, replace the last hours, and spare time the last spare time. Both apply at once to cloths already taken on. A report that breaks these rules is refused with a reason that no other report gives.
 - Reports are accepted at any hour, baths go stale by the clock, and only cloths that are ready for a dip change lists at closing.
 
 ### Latest starts
