@@ -1,7 +1,7 @@
 # Notes
 
 ## Open questions about the spec
-- **Can the shop go back to being always open?** Not exactly, since hours can only be replaced by other hours, and every week has a closing. One spell of just under seven days comes close, but no dip is planned across its end.
+- **What if a cloth is withdrawn as kept out of the dye, and a new bath has been mixed since its immersion was reported?** The ticket adds its weight back to "that dye's bath". But the new bath lost nothing to that cloth, and would then take more than its strength allows, against rule 3. So the cloth is withdrawn, and no bath changes.
 
 ## Rules that must always hold
 1. A cloth's steps are done in its recipe's order. None is skipped or counted twice, and further dips are the only thing that's ever added.
@@ -9,14 +9,16 @@
 3. A bath never takes more cloth than its remaining strength allows, and takes none once it's stale.
 4. A cloth at its latest starting time never waits for a fuller batch.
 5. Dye isn't wasted: a bath is only called for when enough cloth is ready for it, or a cloth can't wait. Unless one in it can't wait, its batch weighs at least `worth_mixing` or uses more than half of its strength.
-6. No cloth is forgotten: each unfinished one is on exactly one work list.
+6. No cloth is forgotten: each unfinished one is on exactly one work list. A withdrawn cloth doesn't count as unfinished.
 7. A report that's refused changes nothing.
 8. Overnight dips aside, no cloth is listed for a bath that it would still be in 15 minutes after closing.
 9. Without rain or further dips, waiting for a fuller batch never makes a cloth late in a shop that keeps its hours.
+10. A withdrawn cloth is never listed again, counts toward no batch and calls for no bath.
+11. Withdrawing one cloth changes no other cloth's progress.
 
 ## Other rules
 ### Hours and spare time
-- The shop is always open until it gives hours: when some week begins, that week's open spells, and any holidays. The week repeats every seven days, forward and back.
+- The shop is always open until it gives hours: when some week begins, that week's open spells, and any holidays. The week repeats every seven days, forward and back. The shop can't go back to being always open.
 - A spell's opening and closing are counted from the week's beginning, and both instants count as open. There must be at least one spell. Each closes after it opens and before the next opens. The first opens at zero or later, and the last closes before seven days are up.
 - A holiday ends later than it begins. It cancels, whole, each spell that opens at or after its beginning and before its end. Holidays may come in any order, and may overlap.
 - Spare time is open time that's kept in hand before every cloth is due. It starts at zero, and can't be negative.
@@ -41,7 +43,6 @@
 - The shop reports that a bath was mixed, which starts its freshness, and that a cloth went in, which uses up strength. A bath that's reported twice counts as two.
 - The library believes the time that each call gives, and remembers none. If the clock is set back, a stale bath counts as fresh again.
 - Rain stops only drying.
-- A cloth can't be withdrawn. One that's spoiled or canceled stays on the lists.
 - A shade is judged once for each color, when its dips and drying are over, and not only before the boil.
 - Any order of steps is a valid recipe. Every boil needs an approval of its own, even on a cloth that was never dipped.
 - A recipe needs at least one step. A step may take no time, but not less.
@@ -58,3 +59,10 @@
 - A bath is filled in order of urgency. A lighter cloth goes ahead only where a heavier one wouldn't fit.
 - If that would leave a bath at most half used, and with less than `worth_mixing`, the most urgent cloth that was shut out and would fit by itself goes in first. That isn't done if a cloth at its latest starting time would then be left out.
 - The lists are advice on batching: any ready cloth may go into a fresh bath that has the strength for it.
+
+### Withdrawing a cloth
+- A cloth can be withdrawn from any list, and that can't be undone. Its progress keeps its steps and how many were finished, and says that it's withdrawn. Other cloths keep their numbers, and its number isn't used again.
+- The report says whether the cloth was kept out of the dye. If it was, and it's listed as being in a bath, its weight is added back to the bath that it was immersed in, unless that has been replaced. Otherwise no bath changes.
+- Only the dip that's under way is given back, and not an earlier one in the same bath. The bath goes stale when it would have, and one that's already stale stays so.
+- A finished cloth can't be withdrawn, and the refusal has a reason of its own. A cloth that's waiting for its last judgment isn't finished, and nor is one that further dips have reopened.
+- Every report about a withdrawn cloth, even another withdrawal, is refused because it's withdrawn, whatever else is wrong with the report.
