@@ -228,6 +228,12 @@ export fn Workshop.add_dips(edit self, cloth: Int, count: u8) fails Refusal {
   @cloths[cloth].add_dips(count)
 }
 
+// Reports that a cloth is spoiled or canceled, which takes it off the lists for good.
+export fn Workshop.withdraw(edit self, cloth: Int) fails Refusal {
+  @check_cloth(cloth)
+  @cloths[cloth].withdraw()
+}
+
 // Reports that rain has begun or ended. Nothing is listed for drying while it rains.
 export fn Workshop.set_raining(edit self, is_raining: Bool) {
   claim self == Workshop { ..old self, is_raining }
@@ -368,10 +374,12 @@ export fn Workshop.fresh_bath(self, dye: Int, now: Moment) -> Bath? fails Refusa
   found.fresh_bath(now)
 }
 
+// Every report about a cloth begins here, so these reasons come before any other.
 fn Workshop.check_cloth(self, cloth: Int) fails Refusal {
   claim succeeds == (0 <= cloth < @cloths.size)
 
   if not 0 <= cloth < @cloths.size { fail :unknown_cloth }
+  if @cloths[cloth].is_withdrawn { fail :already_withdrawn }
 }
 
 spec fn only_changed<T: Exact>(after: [T], before: [T], changed: Int) -> Bool {

@@ -8,8 +8,9 @@ pub type Action = wax | dip(Int) | dry | boil
 // One step of a recipe, and about how long it takes.
 pub data Step { action: Action, takes: Duration }
 
-// What a cloth needs next. One that needs to `soak` is in a bath now.
-pub type Need = wax | dip(Int) | soak | dry | judgment | boil | nothing
+// What a cloth needs next. One that needs to `soak` is in a bath now. One that needs `nothing` is
+// finished, and one that's `withdrawn` never will be.
+pub type Need = wax | dip(Int) | soak | dry | judgment | boil | nothing | withdrawn
 
 pub type Cloth {
   pub readonly grams: u32,
@@ -23,6 +24,8 @@ pub type Cloth {
   pub readonly last_dip: Size? = none,
   // Whether the dyer has approved the shade since the last dip or boil.
   pub readonly is_approved: Bool = false,
+  // Once it's withdrawn, the other fields stay as they were at that moment.
+  pub readonly is_withdrawn: Bool = false,
 }
   claim @done <= @steps.size
   claim every step in @steps { step.takes >= 0s }
@@ -90,6 +93,7 @@ pub fn Cloth.need(self) -> Need {
   claim if result is :dry { @next_action() == :dry }
   claim (result is :boil) == (@next_action() == :boil and @is_approved)
 
+  if @is_withdrawn { return :withdrawn }
   if @is_soaking { return :soak }
   if @awaits_judgment() { return :judgment }
   action = @next_action() else return :nothing
@@ -154,7 +158,7 @@ pub fn Cloth.dye_wanted(self) -> Int fails Refusal {
   match @need() {
     :dip(dye) => dye
     :judgment => fail :not_approved
-    :wax | :soak | :dry | :boil | :nothing => fail :out_of_order
+    :wax | :soak | :dry | :boil | :nothing | :withdrawn => fail :out_of_order
   }
 }
 
@@ -209,6 +213,11 @@ pub fn Cloth.add_dips(edit self, count: u8) fails Refusal {
 
   @steps = @steps[..@done] + further + @steps[@done..]
   @is_approved = false
+}
+
+pub fn Cloth.withdraw(edit self) fails Refusal {
+  if @need() is :nothing { fail :already_finished }
+  @is_withdrawn = true
 }
 
 // Whether this is `before` with `count` repeats of its latest dip to do next, and no approval.

@@ -47,7 +47,7 @@ pub fn by_urgency(cloths: [Cloth], schedule: Schedule) -> List<Job> {
       every at in 0..later { jobs[at].cloth < jobs[later].cloth }
     }
 
-    if cloth.need() is not :nothing { jobs.push(job_for(number, cloth, schedule)) }
+    if cloth.need() is not :nothing | :withdrawn { jobs.push(job_for(number, cloth, schedule)) }
   }
 
   jobs.sort_by(job => job.latest_start)

@@ -36,7 +36,7 @@ pub spec fn WorkLists.under(self, need: Need) -> [Job] {
     :dry => @dry + @waiting_for_sun
     :judgment => @judge
     :boil => @boil
-    :nothing => []
+    :nothing | :withdrawn => []
   }
 }
 

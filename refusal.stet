@@ -20,6 +20,8 @@ pub table Refusal     | sentence: Str {
   spells_out_of_order | "each spell has to close before the next one opens"
   spell_outside_week  | "a spell can't open before its week begins, and has to close before that ends"
   empty_holiday       | "a holiday has to end after it begins"
+  already_finished    | "the cloth is finished, so it can't be withdrawn"
+  already_withdrawn   | "the cloth has been withdrawn"
 }
 
 Refusal is Shown {

@@ -12,7 +12,7 @@ import ../refusal { Refusal }
 import ../samples { at }
 import ../vat { Bath, Dye }
 
-type Entry = went_in | finished(Step) | approved | too_pale
+type Entry = went_in | finished(Step) | approved | too_pale | withdrawn
 
 // `latest_start` is slow to find, so it's only found again when the steps or the calendar change.
 type Piece {
@@ -67,6 +67,7 @@ fn Piece.round_to_judge(self) -> List<Step>? {
 }
 
 fn Piece.need(self) -> Need {
+  if @diary.has(:withdrawn) { return :withdrawn }
   if @diary.last() == :went_in { return :soak }
   must_be_seen = @round_to_judge() is not none or @is_next(:boil)
   if must_be_seen and not @is_approved() { return :judgment }
@@ -183,11 +184,12 @@ fn Model.lists(self, now: Moment) -> WorkLists {
   }
 }
 
-type Report = immerse | finish(Int) | approve | add_dips(u8)
+type Report = immerse | finish(Int) | approve | add_dips(u8) | withdraw
 
 // Returns why the report is refused, or none if it's accepted.
 fn Model.hear(edit self, cloth: Int, report: Report, now: Moment) -> Refusal? {
   var piece = @pieces[cloth]
+  if piece.need() is :withdrawn { return :already_withdrawn }
   match report {
     :immerse => {
       if piece.need() is :judgment { return :not_approved }
@@ -213,6 +215,10 @@ fn Model.hear(edit self, cloth: Int, report: Report, now: Moment) -> Refusal? {
       for _ in 0..count { piece.to_do = round + piece.to_do }
       piece.diary.push(:too_pale)
     }
+    :withdraw => {
+      if piece.need() is :nothing { return :already_finished }
+      piece.diary.push(:withdrawn)
+    }
   }
 
   piece.latest_start = @calendar.latest_start(piece.to_do, piece.due)
@@ -227,6 +233,7 @@ fn refusal_of(edit shop: Workshop, cloth: Int, report: Report, now: Moment) -> R
       :finish(step) => shop.finish_step(cloth, step)
       :approve => shop.approve_shade(cloth)
       :add_dips(count) => shop.add_dips(cloth, count)
+      :withdraw => shop.withdraw(cloth)
     }
   } catch refusal {
     return refusal
@@ -260,7 +267,8 @@ fn random_piece(edit rng: random.Rng, model: Model, now: Moment) -> Piece {
   Piece { grams: u32(100 + 100 * rng.below(8)), due, to_do, latest_start }
 }
 
-fn random_report(edit rng: random.Rng, piece: Piece) -> Report {
+fn random_report(edit rng: random.Rng, piece: Piece, withdraws: Bool) -> Report {
+  if withdraws and rng.below(if piece.need() is :soak { 4 } else { 30 }) == 0 { return :withdraw }
   match rng.below(8) {
     0 | 1 => :immerse
     2 | 3 | 4 => :finish(piece.steps_done())
@@ -292,6 +300,9 @@ test "the library agrees with the model, through days of right and wrong reports
   var rng = random.new(seed), shop = Workshop.new(), model = Model {}, now = at(0h)
   dyes_wanted = 1 + rng.below(6)
   gives_hours = rng.below(2) == 0
+
+  // Withdrawals cut recipes short, so each day is played both with and without them.
+  withdraws = each(false, true)
 
   for _ in 0..300 {
     // Some of the dyes arrive when the work is under way.
@@ -330,7 +341,7 @@ test "the library agrees with the model, through days of right and wrong reports
       else => {
         if model.pieces.is_empty() { continue }
         cloth = rng.below(model.pieces.size)
-        report = random_report(edit rng, model.pieces[cloth])
+        report = random_report(edit rng, model.pieces[cloth], withdraws)
         expect refusal_of(edit shop, cloth, report, now) == model.hear(cloth, report, now)
       }
     }

@@ -1,0 +1,111 @@
+// Withdrawing a cloth that's spoiled or canceled.
+
+import ../batik { Progress, Workshop, no_deadline }
+import ../cloth { Step }
+import ../jobs { Job }
+import ../lists { WorkLists }
+import ../samples { a_week, at, boil, eight_to_four, indigo_dye, sun, wax }
+
+const dip = Step { action: :dip(0), takes: 20m }
+const dry = Step { action: :dry, takes: 90m }
+
+// Returns a shop with a cloth of each weight, to be dipped and then dried.
+fn shop_with(weights: [u32], due: Moment = no_deadline) -> Workshop {
+  var shop = Workshop.new()
+  _ = shop.add_dye(indigo_dye)
+  for grams in weights { _ = shop.add_cloth([dip, dry], grams, due) }
+  shop
+}
+
+// Cloth 0 has taken 700 g of a bath, so cloth 1, of 500 g, is waiting.
+fn shop_with_one_immersed() -> Workshop {
+  var shop = shop_with([700, 500])
+  shop.mix_bath(0, at(8h))
+  shop.immerse(0, at(8h + 10m))
+  shop
+}
+
+fn numbers(jobs: [Job]) -> List<Int> { jobs.map(job => job.cloth) }
+
+// Every list is empty, and there's no time at which they change.
+fn empty_lists() -> WorkLists { shop_with([]).work_lists(at(0h)) }
+
+test "a withdrawn cloth counts toward no batch, and its number isn't used again" {
+  var shop = shop_with([400, 300])
+  expect shop.work_lists(at(9h)).dips[0].new_baths.map(batch => numbers(batch)) == [[0, 1]]
+  other = shop.progress(1)
+
+  shop.withdraw(0)
+  dips = shop.work_lists(at(9h)).dips[0]
+  expect numbers(dips.waiting) == [1] and dips.new_baths.is_empty()
+  expect shop.progress(1) == other
+  expect shop.add_cloth([dip, dry], 300, no_deadline) == 2
+}
+
+test "a withdrawn cloth calls for no bath at its latest start" {
+  var shop = shop_with([300], due: at(12h))
+  lists = shop.work_lists(at(9h))
+  expect numbers(lists.dips[0].waiting) == [0] and lists.changes_at == at(10h + 10m)
+
+  shop.withdraw(0)
+  expect shop.work_lists(at(each(9h, 11h))) == empty_lists()
+}
+
+test "a cloth that's withdrawn from any list stays off, when the rain ends or the shop opens" {
+  var shop = shop_with([])
+  shop.set_hours(at(0h), eight_to_four, [])
+  for step in [wax, dry, dry, boil, boil, dip] { _ = shop.add_cloth([step], 700, at(a_week)) }
+  shop.approve_shade(4)
+
+  sunny = shop.work_lists(at(sun))
+  expect numbers(sunny.wax) == [0] and numbers(sunny.dry) == [1, 2]
+  for cloth in [0, 1] { shop.withdraw(cloth) }
+
+  shop.set_raining(true)
+  rainy = shop.work_lists(at(sun))
+  expect numbers(rainy.waiting_for_sun) == [2] and numbers(rainy.judge) == [3]
+  expect numbers(rainy.boil) == [4] and numbers(rainy.waiting_for_opening) == [5]
+  for cloth in 2..=5 { shop.withdraw(cloth) }
+
+  shop.set_raining(each(true, false))
+  expect shop.work_lists(at(each(sun, a_week + 8h))) == empty_lists()
+}
+
+test "every report about a withdrawn cloth is refused for that reason, and changes nothing" {
+  var shop = shop_with_one_immersed()
+  shop.withdraw(0)
+  before = shop
+  expect shop.withdraw(0) fails :already_withdrawn
+  expect shop.immerse(0, at(8h + 11m)) fails :already_withdrawn
+  expect shop.finish_step(0, each(0, 1)) fails :already_withdrawn
+  expect shop.approve_shade(0) fails :already_withdrawn
+  expect shop.add_dips(0, each(u8(1), 0)) fails :already_withdrawn
+  expect shop.withdraw(2) fails :unknown_cloth
+  expect shop == before
+}
+
+fn shop_with_one_to_judge() -> Workshop {
+  var shop = shop_with_one_immersed()
+  for step in 0..2 { shop.finish_step(0, step) }
+  shop
+}
+
+test "a cloth that only needs its last judgment can be withdrawn, and is then never judged" {
+  var shop = shop_with_one_to_judge()
+  expect numbers(shop.work_lists(at(10h)).judge) == [0]
+  shop.withdraw(0)
+  expect shop.approve_shade(0) fails :already_withdrawn
+  expect shop.add_dips(0, 1) fails :already_withdrawn
+  expect shop.progress(0) == Progress { steps: [dip, dry], done: 2, need: :withdrawn }
+}
+
+test "a finished cloth can't be withdrawn, unless further dips reopen it" {
+  var shop = shop_with_one_to_judge()
+  shop.approve_shade(0)
+  expect shop.withdraw(0) fails :already_finished
+  expect shop.progress(0).need == :nothing
+
+  shop.add_dips(0, 1)
+  shop.withdraw(0)
+  expect shop.progress(0) == Progress { steps: [dip, dry, dip, dry], done: 2, need: :withdrawn }
+}
