@@ -11,7 +11,7 @@ fn empty_vat() -> Vat { Vat.new(indigo_dye) }
 fn vat_with(strength_left: u32) -> Vat {
   var vat = empty_vat()
   vat.mix(at(0h))
-  vat.admit(1000 - strength_left, at(0h))
+  vat.admit(0, 1000 - strength_left, at(0h))
   vat
 }
 

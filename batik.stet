@@ -162,7 +162,7 @@ export fn Workshop.immerse(edit self, cloth: Int, now: Moment) fails Refusal {
 
   @check_cloth(cloth)
   dye = @cloths[cloth].dye_wanted()
-  @vats[dye].admit(@cloths[cloth].grams, now)
+  @vats[dye].admit(cloth, @cloths[cloth].grams, now)
   @cloths[cloth].immerse()
 }
 
@@ -228,10 +228,14 @@ export fn Workshop.add_dips(edit self, cloth: Int, count: u8) fails Refusal {
   @cloths[cloth].add_dips(count)
 }
 
-// Reports that a cloth is spoiled or canceled, which takes it off the lists for good.
-export fn Workshop.withdraw(edit self, cloth: Int) fails Refusal {
+// Reports that a cloth is spoiled or canceled, which takes it off the lists for good. If it's
+// listed as being in a bath but `was_kept_out` of the dye, the bath gets back the strength that
+// `immerse` took, unless a new one has been mixed since.
+export fn Workshop.withdraw(edit self, cloth: Int, was_kept_out: Bool) fails Refusal {
   @check_cloth(cloth)
+  soaking_in = @cloths[cloth].soaking_in()
   @cloths[cloth].withdraw()
+  if was_kept_out and soaking_in is some(dye) { @vats[dye].refund(cloth) }
 }
 
 // Reports that rain has begun or ended. Nothing is listed for drying while it rains.

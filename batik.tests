@@ -30,7 +30,7 @@ test "a number that isn't a cloth's is refused" {
   expect shop.approve_shade(stranger) fails :unknown_cloth
   expect shop.add_dips(stranger, 1) fails :unknown_cloth
   expect shop.immerse(stranger, at(0h)) fails :unknown_cloth
-  expect shop.withdraw(stranger) fails :unknown_cloth
+  expect shop.withdraw(stranger, each(false, true)) fails :unknown_cloth
   expect shop.progress(stranger) fails :unknown_cloth
 }
 

@@ -153,6 +153,11 @@ pub fn Cloth.dip_time(self) -> Duration? {
   if @need() is :dip(_) { @steps[@done].takes } else { none }
 }
 
+// Returns the dye that the cloth is in, if it's listed as being in a bath.
+pub fn Cloth.soaking_in(self) -> Int? {
+  if @need() is :soak and @next_action() is some(:dip(dye)) { dye } else { none }
+}
+
 // Returns the dye that the cloth is ready to go into.
 pub fn Cloth.dye_wanted(self) -> Int fails Refusal {
   match @need() {

@@ -14,7 +14,12 @@ pub data Dye {
 
 pub data Bath { strength_left: u32, stale_at: Moment }
 
-pub type Vat { pub readonly dye: Dye, pub readonly bath: Bath? = none }
+pub type Vat {
+  pub readonly dye: Dye,
+  pub readonly bath: Bath? = none,
+  // What this bath was charged for each cloth's latest dip in it, by the cloth's number.
+  pub readonly charges: Map<Int, u32> = Map(),
+}
   claim if @bath is some(bath) { bath.strength_left <= @dye.strength }
   claim every method { @dye == old @dye }
 
@@ -39,9 +44,10 @@ pub fn Vat.fresh_bath(self, now: Moment) -> Bath? {
 // Pours away whatever is left of the last bath.
 pub fn Vat.mix(edit self, now: Moment) {
   @bath = Bath { strength_left: @dye.strength, stale_at: now + @dye.stays_fresh }
+  @charges.clear()
 }
 
-pub fn Vat.admit(edit self, grams: u32, now: Moment) fails Refusal {
+pub fn Vat.admit(edit self, cloth: Int, grams: u32, now: Moment) fails Refusal {
   claim succeeds
     == (old @bath is some(bath) and now < bath.stale_at and grams <= bath.strength_left)
 
@@ -50,6 +56,15 @@ pub fn Vat.admit(edit self, grams: u32, now: Moment) fails Refusal {
   bath = @fresh_bath(now) else fail :no_fresh_bath
   if grams > bath.strength_left { fail :bath_too_weak }
   @bath = Bath { ..bath, strength_left: bath.strength_left - grams }
+  @charges[cloth] = grams
+}
+
+// Gives back what a cloth's latest dip took from the bath. A bath that was mixed since then lost
+// nothing to it, and so gains nothing.
+pub fn Vat.refund(edit self, cloth: Int) {
+  if @bath is some(bath) and @charges.swap_remove(cloth) is some(grams) {
+    @bath = Bath { ..bath, strength_left: bath.strength_left + grams }
+  }
 }
 
 // Whether `before` had a fresh bath, and this is that bath with exactly `grams` less strength.

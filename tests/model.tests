@@ -21,9 +21,11 @@ type Piece {
   to_do: List<Step>,
   latest_start: Moment,
   diary: List<Entry> = [],
+  last_tub: Int? = none,
 }
 
-type Tub { mixed_at: Moment, contents: List<u32> = [] }
+// Each bath that's mixed has a `serial` number of its own.
+type Tub { serial: Int, mixed_at: Moment, contents: List<u32> = [] }
 
 type Model {
   pieces: List<Piece> = [],
@@ -184,7 +186,16 @@ fn Model.lists(self, now: Moment) -> WorkLists {
   }
 }
 
-type Report = immerse | finish(Int) | approve | add_dips(u8) | withdraw
+// A bath that has been poured away is no longer among the tubs.
+fn Model.take_out(edit self, piece: Piece) {
+  for _, edit tub in @tubs {
+    if piece.last_tub != tub.serial { continue }
+    position = tub.contents.find(piece.grams) else panic("the piece went into this tub")
+    _ = tub.contents.remove(position)
+  }
+}
+
+type Report = immerse | finish(Int) | approve | add_dips(u8) | withdraw(Bool)
 
 // Returns why the report is refused, or none if it's accepted.
 fn Model.hear(edit self, cloth: Int, report: Report, now: Moment) -> Refusal? {
@@ -197,6 +208,7 @@ fn Model.hear(edit self, cloth: Int, report: Report, now: Moment) -> Refusal? {
       if @fresh_bath(dye, now) is none { return :no_fresh_bath }
       if piece.grams > @room(dye, now) { return :bath_too_weak }
       if edit @tubs.get(dye) is some(tub) { tub.contents.push(piece.grams) }
+      piece.last_tub = @tubs[dye].serial
       piece.diary.push(:went_in)
     }
     :finish(step) => {
@@ -215,8 +227,9 @@ fn Model.hear(edit self, cloth: Int, report: Report, now: Moment) -> Refusal? {
       for _ in 0..count { piece.to_do = round + piece.to_do }
       piece.diary.push(:too_pale)
     }
-    :withdraw => {
+    :withdraw(was_kept_out) => {
       if piece.need() is :nothing { return :already_finished }
+      if was_kept_out and piece.need() is :soak { @take_out(piece) }
       piece.diary.push(:withdrawn)
     }
   }
@@ -233,7 +246,7 @@ fn refusal_of(edit shop: Workshop, cloth: Int, report: Report, now: Moment) -> R
       :finish(step) => shop.finish_step(cloth, step)
       :approve => shop.approve_shade(cloth)
       :add_dips(count) => shop.add_dips(cloth, count)
-      :withdraw => shop.withdraw(cloth)
+      :withdraw(was_kept_out) => shop.withdraw(cloth, was_kept_out)
     }
   } catch refusal {
     return refusal
@@ -268,7 +281,10 @@ fn random_piece(edit rng: random.Rng, model: Model, now: Moment) -> Piece {
 }
 
 fn random_report(edit rng: random.Rng, piece: Piece, withdraws: Bool) -> Report {
-  if withdraws and rng.below(if piece.need() is :soak { 4 } else { 30 }) == 0 { return :withdraw }
+  if withdraws and rng.below(if piece.need() is :soak { 4 } else { 30 }) == 0 {
+    return :withdraw(rng.below(3) > 0)
+  }
+
   match rng.below(8) {
     0 | 1 => :immerse
     2 | 3 | 4 => :finish(piece.steps_done())
@@ -304,7 +320,7 @@ test "the library agrees with the model, through days of right and wrong reports
   // Withdrawals cut recipes short, so each day is played both with and without them.
   withdraws = each(false, true)
 
-  for _ in 0..300 {
+  for turn in 0..300 {
     // Some of the dyes arrive when the work is under way.
     if model.dyes.is_empty() or (model.dyes.size < dyes_wanted and rng.below(8) == 0) {
       dye = random_dye(edit rng)
@@ -321,7 +337,7 @@ test "the library agrees with the model, through days of right and wrong reports
       1 => {
         dye = rng.below(model.dyes.size)
         shop.mix_bath(dye, now)
-        model.tubs[dye] = Tub { mixed_at: now }
+        model.tubs[dye] = Tub { serial: turn, mixed_at: now }
       }
       2 => {
         model.is_raining = not model.is_raining

@@ -4,7 +4,8 @@ import ../batik { Progress, Workshop, no_deadline }
 import ../cloth { Step }
 import ../jobs { Job }
 import ../lists { WorkLists }
-import ../samples { a_week, at, boil, eight_to_four, indigo_dye, sun, wax }
+import ../samples { a_week, at, boil, eight_to_four, indigo_dye, soga, soga_dye, sun, wax }
+import ../vat { Bath }
 
 const dip = Step { action: :dip(0), takes: 20m }
 const dry = Step { action: :dry, takes: 90m }
@@ -35,7 +36,7 @@ test "a withdrawn cloth counts toward no batch, and its number isn't used again"
   expect shop.work_lists(at(9h)).dips[0].new_baths.map(batch => numbers(batch)) == [[0, 1]]
   other = shop.progress(1)
 
-  shop.withdraw(0)
+  shop.withdraw(0, was_kept_out: false)
   dips = shop.work_lists(at(9h)).dips[0]
   expect numbers(dips.waiting) == [1] and dips.new_baths.is_empty()
   expect shop.progress(1) == other
@@ -47,7 +48,7 @@ test "a withdrawn cloth calls for no bath at its latest start" {
   lists = shop.work_lists(at(9h))
   expect numbers(lists.dips[0].waiting) == [0] and lists.changes_at == at(10h + 10m)
 
-  shop.withdraw(0)
+  shop.withdraw(0, was_kept_out: false)
   expect shop.work_lists(at(each(9h, 11h))) == empty_lists()
 }
 
@@ -59,13 +60,13 @@ test "a cloth that's withdrawn from any list stays off, when the rain ends or th
 
   sunny = shop.work_lists(at(sun))
   expect numbers(sunny.wax) == [0] and numbers(sunny.dry) == [1, 2]
-  for cloth in [0, 1] { shop.withdraw(cloth) }
+  for cloth in [0, 1] { shop.withdraw(cloth, was_kept_out: false) }
 
   shop.set_raining(true)
   rainy = shop.work_lists(at(sun))
   expect numbers(rainy.waiting_for_sun) == [2] and numbers(rainy.judge) == [3]
   expect numbers(rainy.boil) == [4] and numbers(rainy.waiting_for_opening) == [5]
-  for cloth in 2..=5 { shop.withdraw(cloth) }
+  for cloth in 2..=5 { shop.withdraw(cloth, was_kept_out: false) }
 
   shop.set_raining(each(true, false))
   expect shop.work_lists(at(each(sun, a_week + 8h))) == empty_lists()
@@ -73,14 +74,14 @@ test "a cloth that's withdrawn from any list stays off, when the rain ends or th
 
 test "every report about a withdrawn cloth is refused for that reason, and changes nothing" {
   var shop = shop_with_one_immersed()
-  shop.withdraw(0)
+  shop.withdraw(0, was_kept_out: each(true, false))
   before = shop
-  expect shop.withdraw(0) fails :already_withdrawn
+  expect shop.withdraw(0, was_kept_out: each(false, true)) fails :already_withdrawn
   expect shop.immerse(0, at(8h + 11m)) fails :already_withdrawn
   expect shop.finish_step(0, each(0, 1)) fails :already_withdrawn
   expect shop.approve_shade(0) fails :already_withdrawn
   expect shop.add_dips(0, each(u8(1), 0)) fails :already_withdrawn
-  expect shop.withdraw(2) fails :unknown_cloth
+  expect shop.withdraw(2, was_kept_out: each(false, true)) fails :unknown_cloth
   expect shop == before
 }
 
@@ -93,7 +94,7 @@ fn shop_with_one_to_judge() -> Workshop {
 test "a cloth that only needs its last judgment can be withdrawn, and is then never judged" {
   var shop = shop_with_one_to_judge()
   expect numbers(shop.work_lists(at(10h)).judge) == [0]
-  shop.withdraw(0)
+  shop.withdraw(0, was_kept_out: false)
   expect shop.approve_shade(0) fails :already_withdrawn
   expect shop.add_dips(0, 1) fails :already_withdrawn
   expect shop.progress(0) == Progress { steps: [dip, dry], done: 2, need: :withdrawn }
@@ -102,10 +103,78 @@ test "a cloth that only needs its last judgment can be withdrawn, and is then ne
 test "a finished cloth can't be withdrawn, unless further dips reopen it" {
   var shop = shop_with_one_to_judge()
   shop.approve_shade(0)
-  expect shop.withdraw(0) fails :already_finished
+  expect shop.withdraw(0, was_kept_out: each(false, true)) fails :already_finished
   expect shop.progress(0).need == :nothing
 
   shop.add_dips(0, 1)
-  shop.withdraw(0)
+  shop.withdraw(0, was_kept_out: false)
   expect shop.progress(0) == Progress { steps: [dip, dry, dip, dry], done: 2, need: :withdrawn }
+}
+
+test "a cloth that was kept out of the dye gives its place in the bath to another" {
+  var shop = shop_with_one_immersed()
+  expect shop.fresh_bath(0, at(8h + 10m))?.strength_left == 300
+  expect numbers(shop.work_lists(at(8h + 10m)).dips[0].waiting) == [1]
+
+  shop.withdraw(0, was_kept_out: true)
+  expect shop.fresh_bath(0, at(8h + 11m)) == Bath { strength_left: 1000, stale_at: at(12h) }
+  expect numbers(shop.work_lists(at(8h + 11m)).dips[0].into_fresh_bath) == [1]
+}
+
+test "a cloth that did go in gives nothing back" {
+  var shop = shop_with_one_immersed()
+  shop.withdraw(0, was_kept_out: false)
+  expect shop.fresh_bath(0, at(8h + 11m))?.strength_left == 300
+  lists = shop.work_lists(at(8h + 11m))
+  expect numbers(lists.dips[0].waiting) == [1] and lists.soak.is_empty()
+}
+
+test "a cloth that isn't listed as being in a bath gives nothing back, even as kept out" {
+  var shop = shop_with_one_immersed()
+  shop.finish_step(0, 0)
+  for cloth in 0..2 { shop.withdraw(cloth, was_kept_out: true) }
+  expect shop.fresh_bath(0, at(8h + 31m))?.strength_left == 300
+  expect shop.progress(0) == Progress { steps: [dip, dry], done: 1, need: :withdrawn }
+}
+
+test "a new bath gains nothing from a cloth that was kept out of the one before it" {
+  var shop = shop_with_one_immersed()
+
+  // A bath that's reported twice goes stale at the same time, but is still another bath.
+  shop.mix_bath(0, at(each(8h, 9h)))
+  if each(false, true) { shop.immerse(1, at(9h)) }
+  before = shop.fresh_bath(0, at(9h))
+  shop.withdraw(0, was_kept_out: true)
+  expect shop.fresh_bath(0, at(9h)) == before
+}
+
+test "only the dip that's under way is given back" {
+  var shop = shop_with([])
+  _ = shop.add_cloth([dip, dip], 400, no_deadline)
+  shop.mix_bath(0, at(8h))
+  shop.immerse(0, at(8h))
+  shop.finish_step(0, 0)
+  shop.immerse(0, at(9h))
+  shop.withdraw(0, was_kept_out: true)
+  expect shop.fresh_bath(0, at(9h))?.strength_left == 600
+}
+
+test "only the dye that the cloth is in gets its weight back" {
+  var shop = shop_with([])
+  _ = shop.add_dye(soga_dye)
+  _ = shop.add_cloth([dip, soga], 400, no_deadline)
+  for dye in 0..2 { shop.mix_bath(dye, at(8h)) }
+  shop.immerse(0, at(8h))
+  shop.finish_step(0, 0)
+  shop.approve_shade(0)
+  shop.immerse(0, at(9h))
+  shop.withdraw(0, was_kept_out: true)
+  expect shop.fresh_bath(0, at(9h))?.strength_left == 600
+  expect shop.fresh_bath(1, at(9h))?.strength_left == 800
+}
+
+test "a stale bath stays stale when it gets strength back" {
+  var shop = shop_with_one_immersed()
+  shop.withdraw(0, was_kept_out: true)
+  expect shop.immerse(1, at(12h)) fails :no_fresh_bath
 }
