@@ -20,6 +20,7 @@ diff hosts/c/shop.expected dist/shop.txt
 
 compile large -O2
 dist/large 10000 1
+dist/large 100000 60000
 
 compile far -O2
 dist/far 10000 1000 100000

@@ -1,6 +1,6 @@
 // Plans for far more cloths than a workshop has, all of them late and ready for the same dye. That
-// makes the most baths, and so the slowest lists. The arguments are the number of cloths, and how
-// many of them fit in a bath.
+// makes the most baths, and so the slowest lists. It then dips them all, and withdraws them. The
+// arguments are the number of cloths, and how many of them fit in a bath.
 #include "batik.h"
 
 #include <assert.h>
@@ -43,7 +43,22 @@ int main(int argc, char **argv) {
     }
   }
   assert(dipped == count);
+  batik_drop_WorkLists(&lists);
 
+  start = clock();
+  for (size_t i = 0; i < count; i++) {
+    batik_NothingOrRefusal answer = batik_Workshop_withdraw(&shop, (int64_t)i, true);
+    assert(answer.kind == batik_NothingOrRefusal_ok);
+  }
+  printf("Withdrew them in %.1f ms.\n", 1000.0 * (clock() - start) / CLOCKS_PER_SEC);
+
+  // The last bath gets back what its own cloths took, and nothing for those of the earlier baths.
+  batik_BathOrNoneOrRefusal bath = batik_Workshop_fresh_bath(&shop, 0, 0);
+  assert(bath.kind == batik_BathOrNoneOrRefusal_ok && bath.ok.is_some);
+  assert(bath.ok.value.strength_left == dye.strength);
+
+  lists = batik_Workshop_work_lists(&shop, 0);
+  assert(lists.soak.size == 0 && !lists.changes_at.is_some);
   batik_drop_WorkLists(&lists);
   batik_drop_Workshop(&shop);
 }

@@ -139,6 +139,37 @@ static void test_each_dye_has_its_own_bath_and_list(void) {
   batik_drop_Workshop(&shop);
 }
 
+static void test_a_cloth_that_was_kept_out_gives_its_place_to_another(void) {
+  batik_Workshop shop;
+  batik_Workshop_new(&shop);
+  int64_t dye = number(batik_Workshop_add_dye(&shop, &indigo));
+  batik_Step steps[] = {dip(dye), dry};
+  int64_t cracked = number(batik_Workshop_add_cloth(&shop, RECIPE(steps), 700, batik_no_deadline));
+  int64_t other = number(batik_Workshop_add_cloth(&shop, RECIPE(steps), 500, batik_no_deadline));
+
+  ACCEPTED(batik_Workshop_mix_bath(&shop, dye, MINUTES(0)));
+  ACCEPTED(batik_Workshop_immerse(&shop, cracked, MINUTES(10)));
+  ACCEPTED(batik_Workshop_withdraw(&shop, cracked, true));
+  REFUSED(batik_Workshop_withdraw(&shop, cracked, true), already_withdrawn);
+
+  batik_WorkLists lists = batik_Workshop_work_lists(&shop, MINUTES(11));
+  batik_JobList batch = lists.dips.data[dye].into_fresh_bath;
+  CHECK(lists.soak.size == 0 && batch.size == 1 && batch.data[0].cloth == other);
+  batik_drop_WorkLists(&lists);
+
+  batik_ProgressOrRefusal progress = batik_Workshop_progress(&shop, cracked);
+  CHECK(progress.kind == batik_ProgressOrRefusal_ok && progress.ok.need.kind == batik_Need_withdrawn);
+  CHECK(progress.ok.steps.size == 2 && progress.ok.done == 0);
+  batik_drop_Progress(&progress.ok);
+
+  ACCEPTED(batik_Workshop_immerse(&shop, other, MINUTES(11)));
+  ACCEPTED(batik_Workshop_finish_step(&shop, other, 0));
+  ACCEPTED(batik_Workshop_finish_step(&shop, other, 1));
+  ACCEPTED(batik_Workshop_approve_shade(&shop, other));
+  REFUSED(batik_Workshop_withdraw(&shop, other, false), already_finished);
+  batik_drop_Workshop(&shop);
+}
+
 #define HOURS(count) MINUTES((count) * 60)
 
 static void test_a_dip_waits_for_the_opening_after_a_holiday(void) {
@@ -222,6 +253,7 @@ int main(void) {
   test_a_lone_cloth_waits_until_its_latest_start();
   test_a_light_cloth_gives_way_to_a_heavy_one();
   test_each_dye_has_its_own_bath_and_list();
+  test_a_cloth_that_was_kept_out_gives_its_place_to_another();
   test_a_dip_waits_for_the_opening_after_a_holiday();
   test_the_furthest_times_do_not_wrap_around();
   test_an_argument_out_of_range_stops_the_call();
