@@ -27,6 +27,12 @@ pub type Workshop {
       if step.action is :dip(dye) { can_take(@vats, dye, cloth.grams) }
     }
   }
+  // A bath is only ever charged a cloth's own weight.
+  claim every vat in @vats {
+    every cloth, grams in vat.charges {
+      0 <= cloth < @cloths.size and @cloths[cloth].grams == grams
+    }
+  }
   // No other call adds a step to a cloth, finishes one or undoes one.
   claim every method except [finish_step, add_dips] {
     every at, cloth in old @cloths {
@@ -39,8 +45,8 @@ pub type Workshop {
       if cloth.is_soaking { at < old @cloths.size and (old @cloths)[at].is_soaking }
     }
   }
-  // Nothing else changes a bath, apart from mixing a new one.
-  claim every method except [immerse, mix_bath] { (old @vats).is_prefix_of(@vats) }
+  // Nothing else changes a bath, apart from mixing a new one or withdrawing a cloth.
+  claim every method except [immerse, mix_bath, withdraw] { (old @vats).is_prefix_of(@vats) }
   // Nothing else adds a cloth or a dye, and each stays as it was described.
   claim every method except [add_cloth] { @cloths.size == old @cloths.size }
   claim every method except [add_dye] { @vats.size == old @vats.size }
@@ -53,7 +59,7 @@ pub type Workshop {
     every at, vat in old @vats { at < @vats.size and @vats[at].dye == vat.dye }
   }
   // Reports about dyes and baths leave every cloth alone.
-  claim every method except [add_cloth, immerse, finish_step, approve_shade, add_dips] {
+  claim every method except [add_cloth, immerse, finish_step, approve_shade, add_dips, withdraw] {
     @cloths == old @cloths
   }
   // Only the shop says when rain begins or ends.
@@ -65,6 +71,17 @@ pub type Workshop {
   claim every method except [approve_shade] {
     every at, cloth in @cloths {
       if cloth.is_approved { at < old @cloths.size and (old @cloths)[at].is_approved }
+    }
+  }
+  // Only the shop withdraws a cloth, and nothing about it changes after that.
+  claim every method except [withdraw] {
+    every at, cloth in @cloths {
+      if cloth.is_withdrawn { at < old @cloths.size and (old @cloths)[at].is_withdrawn }
+    }
+  }
+  claim every method {
+    every at, cloth in old @cloths {
+      if cloth.is_withdrawn { at < @cloths.size and @cloths[at] == cloth }
     }
   }
 
@@ -128,6 +145,7 @@ export fn Workshop.mix_bath(edit self, dye: Int, now: Moment) fails Refusal {
     @vats[dye].bath is some(bath)
       and bath.strength_left == old @vats[dye].dye.strength
       and bath.stale_at == now + old @vats[dye].dye.stays_fresh
+      and @vats[dye].charges.is_empty()
       and only_changed(@vats, old @vats, dye)
   }
 
@@ -146,10 +164,11 @@ export fn Workshop.immerse(edit self, cloth: Int, now: Moment) fails Refusal {
       and found.grams <= bath.strength_left)
 
   claim if fails { self == old self }
+  claim (fails :already_withdrawn) == old @has_withdrawn(cloth)
 
   claim if succeeds {
     old @cloths[cloth].next_action() is some(:dip(dye))
-      and @vats[dye].has_admitted(old @vats[dye], old @cloths[cloth].grams, now)
+      and @vats[dye].has_admitted(old @vats[dye], cloth, old @cloths[cloth].grams, now)
       and only_changed(@vats, old @vats, dye)
   }
 
@@ -175,6 +194,7 @@ export fn Workshop.finish_step(edit self, cloth: Int, step: Int) fails Refusal {
       and found.need() is :wax | :soak | :dry | :boil)
 
   claim if fails { self == old self }
+  claim (fails :already_withdrawn) == old @has_withdrawn(cloth)
 
   claim if succeeds {
     step == old @cloths[cloth].done
@@ -203,6 +223,7 @@ export fn Workshop.finish_step(edit self, cloth: Int, step: Int) fails Refusal {
 export fn Workshop.approve_shade(edit self, cloth: Int) fails Refusal {
   claim succeeds == old (@cloths.get(cloth)?.need() == :judgment)
   claim if fails { self == old self }
+  claim (fails :already_withdrawn) == old @has_withdrawn(cloth)
   claim if succeeds {
     @cloths[cloth].is_approved and only_changed(@cloths, old @cloths, cloth)
   }
@@ -216,8 +237,12 @@ export fn Workshop.approve_shade(edit self, cloth: Int) fails Refusal {
 // the cloth hasn't gone on to another step.
 export fn Workshop.add_dips(edit self, cloth: Int, count: u8) fails Refusal {
   claim succeeds
-    == old (count > 0 and @cloths.get(cloth) is some(found) and found.is_ready_to_judge())
+    == old (count > 0
+      and @cloths.get(cloth) is some(found)
+      and not found.is_withdrawn
+      and found.is_ready_to_judge())
   claim if fails { self == old self }
+  claim (fails :already_withdrawn) == old @has_withdrawn(cloth)
 
   claim if succeeds {
     @cloths[cloth].is_deepened(old @cloths[cloth], count)
@@ -232,6 +257,31 @@ export fn Workshop.add_dips(edit self, cloth: Int, count: u8) fails Refusal {
 // listed as being in a bath but `was_kept_out` of the dye, the bath gets back the strength that
 // `immerse` took, unless a new one has been mixed since.
 export fn Workshop.withdraw(edit self, cloth: Int, was_kept_out: Bool) fails Refusal {
+  claim match old @cloths.get(cloth)?.need() {
+    none => fails :unknown_cloth
+    some(:withdrawn) => fails :already_withdrawn
+    some(:nothing) => fails :already_finished
+    some(_) => succeeds
+  }
+
+  claim if fails { self == old self }
+
+  claim if succeeds {
+    @cloths[cloth].is_withdrawn and only_changed(@cloths, old @cloths, cloth)
+  }
+
+  claim if succeeds {
+    if was_kept_out
+        and old @cloths[cloth].need() is :soak
+        and old @cloths[cloth].next_action() is some(:dip(dye))
+        and (old @vats)[dye].charges.has(cloth) {
+      @vats[dye].has_refunded(old @vats[dye], cloth, @cloths[cloth].grams)
+        and only_changed(@vats, old @vats, dye)
+    } else {
+      @vats == old @vats
+    }
+  }
+
   @check_cloth(cloth)
   soaking_in = @cloths[cloth].soaking_in()
   @cloths[cloth].withdraw()
@@ -271,7 +321,7 @@ export fn Workshop.work_lists(self, now: Moment) -> WorkLists {
 
   // Each unfinished cloth is listed once, under what it needs, and nothing else is listed.
   claim every number, cloth in @cloths {
-    cloth.need() is :nothing
+    cloth.need() is :nothing | :withdrawn
       or result.under(cloth.need()).count_of(job_for(number, cloth, @schedule)) == 1
   }
 
@@ -281,6 +331,12 @@ export fn Workshop.work_lists(self, now: Moment) -> WorkLists {
     }
   }
 
+  // No list has a withdrawn cloth, so the rules below about batches and baths never count one.
+  claim every need: Need {
+    every job in result.under(need) { not @cloths[job.cloth].is_withdrawn }
+  }
+
+  claim every job in result.waiting_for_opening { not @cloths[job.cloth].is_withdrawn }
   claim result.is_by_urgency()
   claim every job in result.boil { @cloths[job.cloth].is_approved }
   claim if @is_raining { result.dry.is_empty() } else { result.waiting_for_sun.is_empty() }
@@ -380,10 +436,14 @@ export fn Workshop.fresh_bath(self, dye: Int, now: Moment) -> Bath? fails Refusa
 
 // Every report about a cloth begins here, so these reasons come before any other.
 fn Workshop.check_cloth(self, cloth: Int) fails Refusal {
-  claim succeeds == (0 <= cloth < @cloths.size)
+  claim succeeds == (0 <= cloth < @cloths.size and not @cloths[cloth].is_withdrawn)
 
   if not 0 <= cloth < @cloths.size { fail :unknown_cloth }
   if @cloths[cloth].is_withdrawn { fail :already_withdrawn }
+}
+
+spec fn Workshop.has_withdrawn(self, cloth: Int) -> Bool {
+  @cloths.get(cloth) is some(found) and found.is_withdrawn
 }
 
 spec fn only_changed<T: Exact>(after: [T], before: [T], changed: Int) -> Bool {

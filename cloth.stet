@@ -58,7 +58,9 @@ pub fn Cloth.new(recipe: [Step], grams: u32, due: Moment) -> Cloth fails Refusal
     result.steps == recipe and result.grams == grams and result.due == due and result.done == 0
   }
 
-  claim if succeeds { not result.is_approved and not result.is_soaking }
+  claim if succeeds {
+    not result.is_approved and not result.is_soaking and not result.is_withdrawn
+  }
 
   if grams == 0 { fail :no_weight }
   if recipe.is_empty() { fail :empty_recipe }
@@ -78,20 +80,23 @@ pub fn Cloth.next_action(self) -> Action? {
 }
 
 pub fn Cloth.need(self) -> Need {
-  claim (result is :nothing) == (@done == @steps.size and (@top_dye() is none or @is_approved))
-  claim (result is :soak) == @is_soaking
-  claim (result is :judgment)
-    == (not @is_approved and (@is_ready_to_judge() or @next_action() == :boil))
+  claim (result is :withdrawn) == @is_withdrawn
+  claim @is_withdrawn
+    or (result is :nothing) == (@done == @steps.size and (@top_dye() is none or @is_approved))
+  claim @is_withdrawn or (result is :soak) == @is_soaking
+  claim @is_withdrawn
+    or (result is :judgment)
+      == (not @is_approved and (@is_ready_to_judge() or @next_action() == :boil))
 
   // No color is covered, or leaves the workshop, without the dyer's approval.
   claim if @top_dye() is some(dye) and not @is_approved {
-    result is :judgment | :dry or result == :dip(dye)
+    result is :judgment | :dry | :withdrawn or result == :dip(dye)
   }
 
   claim if result is :dip(dye) { @next_action() == :dip(dye) }
   claim if result is :wax { @next_action() == :wax }
   claim if result is :dry { @next_action() == :dry }
-  claim (result is :boil) == (@next_action() == :boil and @is_approved)
+  claim @is_withdrawn or (result is :boil) == (@next_action() == :boil and @is_approved)
 
   if @is_withdrawn { return :withdrawn }
   if @is_soaking { return :soak }
@@ -175,6 +180,7 @@ pub fn Cloth.immerse(edit self) {
 }
 
 pub fn Cloth.finish(edit self, step: Int) fails Refusal {
+  proved require not @is_withdrawn
   claim succeeds == old (step == @done and @need() is :wax | :soak | :dry | :boil)
   claim if succeeds { @done == step + 1 and @steps == old @steps } else { self == old self }
 
@@ -193,6 +199,7 @@ pub fn Cloth.finish(edit self, step: Int) fails Refusal {
 }
 
 pub fn Cloth.approve(edit self) fails Refusal {
+  proved require not @is_withdrawn
   claim succeeds == old (@need() is :judgment)
   claim self == if succeeds { Cloth { ..old self, is_approved: true } } else { old self }
 
@@ -202,6 +209,7 @@ pub fn Cloth.approve(edit self) fails Refusal {
 
 // Repeats the latest dip, with the drying that followed it, before the rest of the recipe.
 pub fn Cloth.add_dips(edit self, count: u8) fails Refusal {
+  proved require not @is_withdrawn
   claim succeeds == (count > 0 and (old self).is_ready_to_judge())
   claim if succeeds { @is_deepened(old self, count) } else { self == old self }
 
@@ -221,6 +229,9 @@ pub fn Cloth.add_dips(edit self, count: u8) fails Refusal {
 }
 
 pub fn Cloth.withdraw(edit self) fails Refusal {
+  claim succeeds == old (@need() is not :nothing)
+  claim self == if succeeds { Cloth { ..old self, is_withdrawn: true } } else { old self }
+
   if @need() is :nothing { fail :already_finished }
   @is_withdrawn = true
 }

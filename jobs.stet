@@ -35,7 +35,7 @@ pub fn by_urgency(cloths: [Cloth], schedule: Schedule) -> List<Job> {
 
   claim every number, cloth in cloths {
     result.count_of(job_for(number, cloth, schedule))
-      == if cloth.need() is :nothing { 0 } else { 1 }
+      == if cloth.need() is :nothing | :withdrawn { 0 } else { 1 }
   }
 
   claim are_by_urgency(result)

@@ -81,7 +81,7 @@ pub fn WorkLists.new(
   claim is_first_change(result.changes_at, result.dips, vats, schedule.next_change(cloths, now))
 
   claim every need: Need {
-    need is :nothing or is_permutation(result.under(need), needing(jobs, need))
+    need is :nothing | :withdrawn or is_permutation(result.under(need), needing(jobs, need))
   }
 
   claim every job: Job {

@@ -21,11 +21,18 @@ pub type Vat {
   pub readonly charges: Map<Int, u32> = Map(),
 }
   claim if @bath is some(bath) { bath.strength_left <= @dye.strength }
+  claim @bath is not none or @charges.is_empty()
+  // Even if every charge were given back, the bath would be no stronger than when it was mixed.
+  claim if @bath is some(bath) {
+    bath.strength_left + @charges.values().sum() <= @dye.strength
+  }
   claim every method { @dye == old @dye }
 
 pub fn Vat.new(dye: Dye) -> Vat fails Refusal {
   claim succeeds == dye.is_usable()
-  claim if succeeds { result.dye == dye and result.bath is none }
+  claim if succeeds {
+    result.dye == dye and result.bath is none and result.charges.is_empty()
+  }
 
   if dye.strength == 0 or dye.worth_mixing > dye.strength or dye.stays_fresh <= 0s {
     fail :unusable_dye
@@ -51,7 +58,11 @@ pub fn Vat.admit(edit self, cloth: Int, grams: u32, now: Moment) fails Refusal {
   claim succeeds
     == (old @bath is some(bath) and now < bath.stale_at and grams <= bath.strength_left)
 
-  claim if succeeds { @has_admitted(old self, grams, now) } else { self == old self }
+  claim if succeeds {
+    @has_admitted(old self, cloth, grams, now)
+  } else {
+    identical(self, old self)
+  }
 
   bath = @fresh_bath(now) else fail :no_fresh_bath
   if grams > bath.strength_left { fail :bath_too_weak }
@@ -62,19 +73,43 @@ pub fn Vat.admit(edit self, cloth: Int, grams: u32, now: Moment) fails Refusal {
 // Gives back what a cloth's latest dip took from the bath. A bath that was mixed since then lost
 // nothing to it, and so gains nothing.
 pub fn Vat.refund(edit self, cloth: Int) {
+  claim if (old @charges).get(cloth) is some(grams) {
+    @has_refunded(old self, cloth, grams)
+  } else {
+    identical(self, old self)
+  }
+
   if @bath is some(bath) and @charges.swap_remove(cloth) is some(grams) {
     @bath = Bath { ..bath, strength_left: bath.strength_left + grams }
   }
 }
 
 // Whether `before` had a fresh bath, and this is that bath with exactly `grams` less strength.
-pub spec fn Vat.has_admitted(self, before: Vat, grams: Int, now: Moment) -> Bool {
+pub spec fn Vat.has_admitted(self, before: Vat, cloth: Int, grams: Int, now: Moment) -> Bool {
   before.bath is some(was)
     and @bath is some(bath)
     and now < was.stale_at
     and bath.stale_at == was.stale_at
     and bath.strength_left + grams == was.strength_left
     and @dye == before.dye
+    and @charges.get(cloth) is some(charge)
+    and charge == grams
+    and every other: Int {
+      other == cloth or @charges.get(other) == before.charges.get(other)
+    }
+}
+
+// Whether this is the bath that `before` had, with exactly `grams` more strength.
+pub spec fn Vat.has_refunded(self, before: Vat, cloth: Int, grams: Int) -> Bool {
+  before.bath is some(was)
+    and @bath is some(bath)
+    and bath.stale_at == was.stale_at
+    and bath.strength_left == was.strength_left + grams
+    and @dye == before.dye
+    and not @charges.has(cloth)
+    and every other: Int {
+      other == cloth or @charges.get(other) == before.charges.get(other)
+    }
 }
 
 // Whether a bath of this dye could take some cloth, and a full one would be worth mixing.
