@@ -64,10 +64,12 @@ Each name below begins with `batik_Workshop_`, and out/batik.h has the details.
 | `immerse` | Just before a cloth goes into a bath. If it's refused, keep the cloth out |
 | `finish_step` | A waxing, dip, drying or boil is over. Pass the job's `cloth` and `step` |
 | `approve_shade`, `add_dips` | The dyer is content with a shade, or wants it deeper |
+| `withdraw` | A cloth is spoiled or canceled. Say whether it was kept out of the dye |
 | `set_raining` | Rain begins or ends. Drying waits while it rains |
 | `progress`, `fresh_bath` | To show one cloth's steps, or what's left of a bath |
 
 - A refused call returns its reason, and `batik_message` puts that in words.
+- A withdrawn cloth is off the lists for good, and its progress has the need `batik_Need_withdrawn`. If cracked wax is noticed just after `immerse`, keep the cloth out and call `batik_Workshop_withdraw(&shop, cloth, true)`, so that another can have its place in the bath. If a new bath has been mixed since `immerse`, that one gains nothing.
 - A ready cloth is on the list `waiting_for_opening`, and under no dye, unless its dip would end less than 15 minutes after closing. The other lists keep their cloths at any hour, so it's up to the shop not to begin a boil that won't fit. To open from 08:00 to 16:00 on Mondays, with `monday` at some Monday's 00:00:
   ```c
   batik_Spell spell = {.opens = 8 * 60 * MINUTE, .closes = 16 * 60 * MINUTE};
@@ -86,9 +88,11 @@ Each name below begins with `batik_Workshop_`, and out/batik.h has the details.
 ## What's proved
 For any series of calls, with any number of cloths and dyes:
 - **Steps keep their order.** Only a cloth's next step can be finished, and only once. Its steps change only when the dyer asks for dips, which puts exactly that many repeats of its latest dip and drying ahead of the rest.
-- **Each color is judged when it's complete, and not before.** That's when the cloth has at most been dried since a dip, and its next step is neither drying nor a dip in the same dye. Until it's approved, the cloth isn't waxed, dipped in another dye or counted as finished. Further dips can be asked for exactly while a color is complete, approved or not.
+- **Each color is judged when it's complete, and not before.** That's when the cloth has at most been dried since a dip, and its next step is neither drying nor a dip in the same dye. Until it's approved, the cloth isn't waxed, dipped in another dye or counted as finished. Further dips can be asked for exactly while a color is complete, approved or not, unless the cloth is withdrawn.
 - **Nothing is boiled, or listed for boiling, without approval.** Only `approve_shade` gives one. It's lost at a dip, a request for dips or a boil, and kept through waxing and drying.
 - **A bath is never overloaded.** A ready cloth is let in exactly when the bath is fresh and has the strength for it, and the bath loses exactly that much. No dip is finished without that. Each listed batch fits its bath too.
+- **A bath only gets back what it lost.** When a cloth that's listed as being in a bath is withdrawn as kept out, the bath that it was immersed in gains exactly its weight, and goes stale when it would have. No other withdrawal changes a bath, and none changes a bath that was mixed after the cloth went in.
+- **A withdrawn cloth is never listed again,** so it counts toward no batch and calls for no bath. It keeps its number, its steps and how many were finished, and every later report about it is refused because it's withdrawn. Withdrawing it changes no other cloth. Any unfinished cloth can be withdrawn, and a finished one is refused for that reason. Elsewhere in this list, a withdrawn cloth isn't unfinished or ready for anything.
 - **The hours are the ones that were given.** The shop is open in the week's spells, every seven days forward and back, except for those that open during a holiday. Hours and spare time stay in force until they're replaced.
 - **A latest start is the last moment that will do.** From then, the remaining steps and the spare time can be over when the cloth is due, by the rules in NOTES.md, and from no later moment. If no moment will do, it's the earliest there is. With no hours, it's when the cloth is due, less its remaining steps and the spare time.
 - **A cloth at its latest starting time stops waiting.** If it's ready for a dip when that time comes, it's listed for a bath, and never finds the shop closed. (That leaves out a clock that shows the earliest time there is.) Any later, it's listed for a bath or is waiting for opening.
@@ -109,11 +113,11 @@ The proofs stop at the C interface, whose code Stet generates. They don't cover 
 - That the times, durations, actions and refusals that come from C are within the ranges above.
 
 ## What's only tested
-- The reason that a refused report gives, and its message.
+- The reason that a refused report gives, apart from those above about withdrawing, and its message.
 - Just when a light cloth gives way, and that asking again after each report doesn't leave the bath with too little in it after all.
 - That the lists stay just the same until `changes_at`, and do differ then.
 - That a crew with hands to spare, which follows the lists, is never refused, and finishes every cloth on time, with the spare time left, if there's no rain and no further dip. That's with hours or without. Each latest start and each set of lists is proved, but not a whole run of them. The library doesn't know how many people or tubs there are.
-- That planning stays quick. test/hosts.sh plans 10,000 waxings that each span 18,000 years and 100,000 holidays.
+- That planning stays quick. test/hosts.sh plans 10,000 waxings that each span 18,000 years and 100,000 holidays, and withdraws 100,000 cloths.
 - The C interface and the C programs. test/hosts.sh runs the C tests and the shop under the address and undefined-behavior sanitizers.
 
 tests/model.tests also compares the library with a slow model that shares none of its code, over random days of right and wrong reports with up to six dyes. Its hours are in tests/calendar.tests, which only works forward and finds a latest start by trying.
