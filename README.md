@@ -86,35 +86,37 @@ Each name below begins with `batik_Workshop_`, and out/batik.h has the details.
 [NOTES.md](NOTES.md) has the rules for hours, and the decisions that were made where the spec is silent.
 
 ## What's proved
-For any series of calls, with any number of cloths and dyes:
+These hold for any series of calls, with any number of cloths and dyes. A withdrawn cloth counts as neither unfinished nor ready, and the rules about batches leave out cloths that are waiting for opening. A cloth "can't wait" once its latest start has come.
 - **Steps keep their order.** Only a cloth's next step can be finished, and only once. Its steps change only when the dyer asks for dips, which puts exactly that many repeats of its latest dip and drying ahead of the rest.
 - **Each color is judged when it's complete, and not before.** That's when the cloth has at most been dried since a dip, and its next step is neither drying nor a dip in the same dye. Until it's approved, the cloth isn't waxed, dipped in another dye or counted as finished. Further dips can be asked for exactly while a color is complete, approved or not, unless the cloth is withdrawn.
 - **Nothing is boiled, or listed for boiling, without approval.** Only `approve_shade` gives one. It's lost at a dip, a request for dips or a boil, and kept through waxing and drying.
 - **A bath is never overloaded.** A ready cloth is let in exactly when the bath is fresh and has the strength for it, and the bath loses exactly that much. No dip is finished without that. Each listed batch fits its bath too.
 - **A bath only gets back what it lost.** When a cloth that's listed as being in a bath is withdrawn as kept out, the bath that it was immersed in gains exactly its weight, and goes stale when it would have. No other withdrawal changes a bath, and none changes a bath that was mixed after the cloth went in.
-- **A withdrawn cloth is never listed again,** so it counts toward no batch and calls for no bath. It keeps its number, its steps and how many were finished, and every later report about it is refused because it's withdrawn. Withdrawing it changes no other cloth. Any unfinished cloth can be withdrawn, and a finished one is refused for that reason. Elsewhere in this list, a withdrawn cloth isn't unfinished or ready for anything.
+- **A withdrawn cloth is never listed again,** so it counts toward no batch and calls for no bath. It keeps its number, its steps and how many were finished, and every later report about it is refused because it's withdrawn. Withdrawing it changes no other cloth. Any unfinished cloth can be withdrawn, and a finished one is refused for that reason.
 - **The hours are the ones that were given.** The shop is open in the week's spells, every seven days forward and back, except for those that open during a holiday. Hours and spare time stay in force until they're replaced.
 - **A latest start is the last moment that will do.** From then, the remaining steps and the spare time can be over when the cloth is due, by the rules in NOTES.md, and from no later moment. If no moment will do, it's the earliest there is. With no hours, it's when the cloth is due, less its remaining steps and the spare time.
-- **A cloth at its latest starting time stops waiting.** If it's ready for a dip when that time comes, it's listed for a bath, and never finds the shop closed. (That leaves out a clock that shows the earliest time there is.) Any later, it's listed for a bath or is waiting for opening.
-- **No cloth is listed for a bath that it would still be in 15 minutes after closing,** overnight dips aside. Those are listed until 15 minutes after closing. A ready cloth is waiting for opening exactly when it fails this test, and the rules below about baths and batches leave them out.
-- **A shop that sleeps until `changes_at` misses no waiting cloth's latest start.** Nor does it sleep on while a bath that has cloths listed for it goes stale, or a cloth joins or leaves those waiting for opening. `changes_at` is always in the future.
+- **A cloth at its latest starting time stops waiting.** If it's ready for a dip at that moment, it's listed for a bath, and the shop is open (unless the moment is the earliest time there is). After that, it's listed for a bath or is waiting for opening. That it's then finished on time is only tested.
+- **A cloth is listed for a bath only if its dip, begun at once, would end less than 15 minutes after closing.** An overnight dip, which is one that's longer than any spell, only has to begin by then. A cloth that's ready for a dip is waiting for opening exactly when it fails this test. This is a rule for the lists alone, since `immerse` accepts a cloth at any hour.
+- **A shop that sleeps until `changes_at` misses the latest start of no cloth that's waiting for a bath.** It also wakes when a bath that has cloths listed for it goes stale, and when a cloth joins or leaves those waiting for opening. `changes_at` is always in the future. It gives no warning of other latest starts, such as that of a cloth that's waiting for sun or for the dyer.
 - **Baths are called for when they're justified, and only then.** A fresh bath is used until no ready cloth fits. Each new one needs enough ready cloth, or a cloth that can't wait, and the cloths that are left waiting are too few for another.
 - **No bath is called for a little cloth that could wait.** Each new batch weighs at least `worth_mixing`, or has a cloth that can't wait, or uses more than half of the bath's strength. So it can still be lighter than `worth_mixing`.
-- **Urgent cloths come first.** Each list and batch is in order of latest start, and then of when the cloths were added. A cloth is left out of a bath only if it wouldn't fit beside the more urgent ones in it, with one exception. A light cloth that can still wait may give way to one that weighs more than half of what a bath can take.
+- **Urgent cloths come first.** Each list and batch is in order of latest start, and then of when the cloths were added. A cloth is left out of a bath only if it wouldn't fit beside the more urgent ones in it, with one exception. A cloth that can still wait may give way to one that weighs more than half of a bath's strength, if its own weight is at most half and less than `worth_mixing`.
 - **Each unfinished cloth is on exactly one list,** under what it needs. Drying is held exactly while it rains.
 - **Every valid report is accepted, and no other.** That includes dyes, recipes, new baths, hours and spare time, by the rules in NOTES.md.
 - **A report changes only what it's about, and a refused one changes nothing.** So only `set_raining` begins or ends the rain.
 - **`progress` and `fresh_bath` tell the truth.** They give the same steps, needs and baths that the rules above go by.
 - **No call panics** on arguments that are within the ranges above, and planning always ends.
 
-The proofs stop at the C interface, whose code Stet generates. They don't cover running out of memory or how long a call takes, and they take the shop's reports and its clock on trust. In particular, a `mix_bath` that's sent twice gives the bath its full strength again.
+The proofs stop at the C interface, whose code Stet generates. They don't cover running out of memory or how long a call takes, and they take the shop's reports and its clock on trust. In particular, a `mix_bath` that's sent twice gives the bath its full strength again, and a clock that's set back can make a stale bath fresh.
+
+out/batik.h labels the workshop's `every method` claims as not proved, but `stet prove` does prove them.
 
 ## What's checked at run time
 - That the times, durations, actions and refusals that come from C are within the ranges above.
 
 ## What's only tested
 - The reason that a refused report gives, apart from those above about withdrawing, and its message.
-- Just when a light cloth gives way, and that asking again after each report doesn't leave the bath with too little in it after all.
+- Just when a light cloth gives way to a heavy one, and that asking again after each report doesn't leave the bath with too little in it after all.
 - That the lists stay just the same until `changes_at`, and do differ then.
 - That a crew with hands to spare, which follows the lists, is never refused, and finishes every cloth on time, with the spare time left, if there's no rain and no further dip. That's with hours or without. Each latest start and each set of lists is proved, but not a whole run of them. The library doesn't know how many people or tubs there are.
 - That planning stays quick. test/hosts.sh plans 10,000 waxings that each span 18,000 years and 100,000 holidays, and withdraws 100,000 cloths.
