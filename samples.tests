@@ -21,6 +21,7 @@ pub const next_week = at(168h)
 pub const mon = 0h
 pub const tue = 24h
 pub const wed = 48h
+pub const thu = 72h
 pub const fri = 96h
 pub const sat = 120h
 pub const sun = 144h

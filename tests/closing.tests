@@ -47,6 +47,14 @@ test "a cloth waits for company, then gets a bath, and then waits for opening" {
   shop.immerse(0, at(tue + 20h))
 }
 
+test "a cloth stops waiting for company while there's spare time before closing" {
+  var shop = shop_open()
+  shop.set_spare_time(2h)
+  _ = shop.add_cloth([dip(20m), Step { action: :dry, takes: 12h }], 300, at(wed + 10h))
+  expect outline(shop, tue + 13h + 39m) == ("||0|", tue + 13h + 40m)
+  expect outline(shop, tue + 13h + 40m) == ("|0||", tue + 15h + 55m)
+}
+
 test "a cloth that's waiting for opening counts toward no batch" {
   var shop = shop_open()
   for takes in [20m, 2h] { _ = shop.add_cloth([dip(takes)], 400, no_deadline) }

@@ -3,7 +3,9 @@
 import ../batik { Workshop, no_deadline }
 import ../cloth { Action, Step }
 import ../hours { Holiday, earliest }
-import ../samples { a_week, at, eight_to_four, fri, indigo_dye, sat, sun, tue, wed, with_lunch }
+import ../samples {
+  a_week, at, eight_to_four, fri, indigo_dye, sat, sun, thu, tue, wed, with_lunch,
+}
 import ../week { Spell }
 
 fn step(action: Action, takes: Duration) -> Step { Step { action, takes } }
@@ -29,9 +31,11 @@ fn start_for(
   due: Duration,
   holidays: [Holiday] = [],
   spells: [Spell] = eight_to_four,
+  spare_time: Duration = 0s,
 ) -> Duration {
   var shop = shop_with(recipe, at(due))
   shop.set_hours(at(0h), spells, holidays)
+  shop.set_spare_time(spare_time)
   latest_start(shop) - at(0h)
 }
 
@@ -62,6 +66,36 @@ test "spare time is open time" {
   expect latest_start(shop) == at(wed + 5h + 40m)
   shop.set_hours(at(0h), eight_to_four, [])
   expect latest_start(shop) == at(tue + 13h + 40m)
+}
+
+test "spare time is kept before closing, even if drying overnight leaves some at the end" {
+  recipe = [step(:dip(0), 20m), step(:dry, 12h)]
+  expect start_for(recipe, wed + 10h) == tue + 15h + 40m
+  expect start_for(recipe, wed + 10h, spare_time: 2h) == tue + 13h + 40m
+  expect start_for(recipe[1..], wed + 10h, spare_time: 2h) == tue + 14h
+  expect start_for([step(:boil, 40m), recipe[1]], wed + 10h, spare_time: 2h) == tue + 13h + 20m
+
+  var always_open = shop_with(recipe, at(wed + 10h))
+  always_open.set_spare_time(2h)
+  expect latest_start(always_open) == at(tue + 19h + 40m)
+}
+
+test "a latest start that spare time moves to the day before still leaves room for the dip" {
+  var shop = shop_with([step(:dip(0), 20m), step(:wax, 7h), step(:dry, 12h)], at(thu + 12h))
+  shop.set_hours(at(0h), eight_to_four, [])
+  shop.set_spare_time(50m)
+  expect latest_start(shop) == at(tue + 15h + 40m)
+
+  shop.mix_bath(0, at(tue + 15h))
+  shop.immerse(0, at(tue + 15h))
+  shop.finish_step(0, 0)
+  shop.approve_shade(0)
+  expect shop.work_lists(at(tue + 16h)).wax[0].latest_start == at(wed + 8h + 10m)
+}
+
+test "the spare time is still left at the end, where that takes an earlier start" {
+  recipe = [step(:dip(0), 20m), step(:dry, 90m)]
+  expect start_for(recipe, wed + 8h + 30m, spare_time: 2h) == tue + 12h + 40m
 }
 
 test "even with no spare time, the last step has to be over while the shop is open" {
