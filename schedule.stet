@@ -50,6 +50,13 @@ pub fn Schedule.latest_start(self, cloth: Cloth) -> Moment {
 
   claim @is_latest_start(result, cloth.steps[cloth.done..], cloth.due)
 
+  // A crew that's behind by less than the spare time can still finish the cloth when it's due.
+  claim result == earliest or every late: Moment {
+    if @open_time(result, late) < @spare_time.micros() {
+      @can_be_on_time(cloth.steps[cloth.done..], late, cloth.due)
+    }
+  }
+
   // A cloth that waits for company until then doesn't find the shop closed.
   claim result == earliest or not @holds_back(cloth, result)
 
@@ -192,17 +199,34 @@ pub spec fn Schedule.has_hours(
 // Moment, if there's no such time.
 pub spec fn Schedule.is_latest_start(self, start: Moment, steps: [Step], due: Moment) -> Bool {
   opaque
-  (start == earliest or @can_finish(steps, start, due)) and every begin: Moment {
-    if @can_finish(steps, begin, due) { begin <= start }
+  (start == earliest or @can_finish(steps, start, @spare_time, due)) and every begin: Moment {
+    if @can_finish(steps, begin, @spare_time, due) { begin <= start }
   }
 }
 
-// Whether the steps can be done one after another from `begin`, with the spare time left at `due`.
-spec fn Schedule.can_finish(self, steps: [Step], begin: Moment, due: Moment) -> Bool {
-  first = steps.first() else return @fits(Step { action: :wax, takes: @spare_time }, begin, due)
+// Whether a cloth that's ready for these steps at `ready` can be finished when it's due.
+spec fn Schedule.can_be_on_time(self, steps: [Step], ready: Moment, due: Moment) -> Bool {
+  any begin: Moment { begin >= ready and @can_finish(steps, begin, 0s, due) }
+}
+
+// Whether the steps can be done one after another from `begin`, with `spare` left at `due`.
+spec fn Schedule.can_finish(
+  self,
+  steps: [Step],
+  begin: Moment,
+  spare: Duration,
+  due: Moment,
+) -> Bool {
+  first = steps.first() else return @fits(Step { action: :wax, takes: spare }, begin, due)
   any next: Moment {
-    @fits(first, begin, next) and @can_finish(steps[1..], next, due)
+    @fits(first, begin, next) and @can_finish(steps[1..], next, spare, due)
   }
+}
+
+// For how many microseconds the shop is open between two moments.
+spec fn Schedule.open_time(self, from: Moment, until: Moment) -> Int {
+  hours = @hours else return max(until.micros() - from.micros(), 0)
+  hours.open_time(from.micros(), until.micros())
 }
 
 // Whether a step may begin at `begin`, and is then over by `end`.

@@ -26,19 +26,41 @@ fn random_step(edit rng: random.Rng) -> Step {
   Step { action, takes: random_time(edit rng, most) }
 }
 
+// Returns a recipe and when it's due.
+fn random_order(edit rng: random.Rng) -> (List<Step>, Moment) {
+  recipe = List.filled_by(1 + rng.below(4), _ => random_step(edit rng))
+  (recipe, at(random_time(edit rng, a_week * 4) - a_week))
+}
+
+// Returns the latest start that the library lists.
+fn listed_start(calendar: Calendar, recipe: [Step], due: Moment) -> Moment {
+  var shop = shop_with(calendar)
+  _ = shop.add_cloth(recipe, 1000, due)
+  lists = shop.work_lists(due)
+  ready = lists.dips[0].new_baths.join([]) + lists.waiting_for_opening
+  jobs = lists.wax + lists.dry + lists.judge + ready
+  expect jobs.size == 1
+  jobs[0].latest_start
+}
+
 test "a latest start is the last moment from which the slow calendar is in time" (seed: u64) {
   var rng = random.new(seed), calendar = random_hours(edit rng)
   calendar.spare_time = random_time(edit rng, 10h) * rng.below(2)
   for _ in 0..20 {
-    var shop = shop_with(calendar)
-    recipe = List.filled_by(1 + rng.below(4), _ => random_step(edit rng))
-    due = at(random_time(edit rng, a_week * 4) - a_week)
-    _ = shop.add_cloth(recipe, 1000, due)
+    (recipe, due) = random_order(edit rng)
+    expect listed_start(calendar, recipe, due) == calendar.latest_start(recipe, due)
+  }
+}
 
-    lists = shop.work_lists(due)
-    ready = lists.dips[0].new_baths.join([]) + lists.waiting_for_opening
-    jobs = lists.wax + lists.dry + lists.judge + ready
-    expect jobs.map(job => job.latest_start) == [calendar.latest_start(recipe, due)]
+test "a crew that's behind by less than the spare time is still on time" (seed: u64) {
+  var rng = random.new(seed)
+  hours = random_hours(edit rng)
+  for _ in 0..20 {
+    spare_time = 1us + random_time(edit rng, 10h)
+    (recipe, due) = random_order(edit rng)
+    start = listed_start(Calendar { ..hours, spare_time }, recipe, due)
+    used_up = hours.end_of(Step { action: :wax, takes: spare_time }, start)
+    expect hours.end_of_all(recipe, used_up - 1us) <= due
   }
 }
 
