@@ -15,18 +15,21 @@
 9. Without rain or further dips, waiting for a fuller batch never makes a cloth late in a shop that keeps its hours.
 10. A withdrawn cloth is never listed again, counts toward no batch and calls for no bath.
 11. Withdrawing one cloth changes no other cloth's progress.
+12. If a cloth could be on time from its latest start, it still can after a delay shorter than the spare time, counted in open time. A latest start that's the earliest time there is can't be moved back to allow for that.
 
 ## Other rules
 ### Hours and spare time
 - The shop is always open until it gives hours: when some week begins, that week's open spells, and any holidays. The week repeats every seven days, forward and back. The shop can't go back to being always open.
 - A spell's opening and closing are counted from the week's beginning, and both instants count as open. There must be at least one spell. Each closes after it opens and before the next opens. The first opens at zero or later, and the last closes before seven days are up.
 - A holiday ends later than it begins. It cancels, whole, each spell that opens at or after its beginning and before its end. Holidays may come in any order, and may overlap.
-- Spare time is open time that's kept in hand before every cloth is due. It starts at zero, and can't be negative.
+- Spare time is open time that's kept in hand for every cloth. It starts at zero, and can't be negative.
 - Hours, with their holidays, replace the last hours, and spare time the last spare time. Both apply at once to cloths already taken on. A report that breaks these rules is refused with a reason that no other report gives.
 - Reports are accepted at any hour, baths go stale by the clock, and only cloths that are ready for a dip change lists at closing.
 
 ### Latest starts
-- The shop gives a due time and how long each step takes. A cloth's latest start is the last moment at which its next step can begin, for all its remaining steps and then the spare time to be over when it's due. It's never before the earliest time there is.
+- The shop gives a due time and how long each step takes. A cloth's latest start is the last moment at which its next step may begin that meets both of these. It's never before the earliest time there is.
+  - All its remaining steps, and then the spare time, can be over when it's due.
+  - At least the spare time, counted in open time, lies between it and the latest start that the cloth would have with no spare time.
 - Every step begins while the shop is open, and there may be gaps between steps.
 - Waxing uses only open time. Spare time counts as one last waxing, even when it's zero.
 - Drying runs on while the shop is closed.

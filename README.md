@@ -58,7 +58,7 @@ Each name below begins with `batik_Workshop_`, and out/batik.h has the details.
 | `add_dye` | To say how much cloth a bath can take, how much justifies mixing one, and how long it stays fresh |
 | `add_cloth` | To give a cloth's recipe, weight and due time, which may be `batik_no_deadline` |
 | `set_hours` | To give the moment at which some week begins, its open spells and any holidays. Until then, the shop is always open |
-| `set_spare_time` | To say how much open time to keep in hand before every cloth is due |
+| `set_spare_time` | To say how much open time to keep in hand for every cloth, whether it's held up before its next step or after its last |
 | `work_lists` | After each report, and at the `changes_at` of the last lists |
 | `mix_bath` | A bath has been mixed |
 | `immerse` | Just before a cloth goes into a bath. If it's refused, keep the cloth out |
@@ -94,7 +94,8 @@ These hold for any series of calls, with any number of cloths and dyes. A withdr
 - **A bath only gets back what it lost.** When a cloth that's listed as being in a bath is withdrawn as kept out, the bath that it was immersed in gains exactly its weight, and goes stale when it would have. No other withdrawal changes a bath, and none changes a bath that was mixed after the cloth went in.
 - **A withdrawn cloth is never listed again,** so it counts toward no batch and calls for no bath. It keeps its number, its steps and how many were finished, and every later report about it is refused because it's withdrawn. Withdrawing it changes no other cloth. Any unfinished cloth can be withdrawn, and a finished one is refused for that reason.
 - **The hours are the ones that were given.** The shop is open in the week's spells, every seven days forward and back, except for those that open during a holiday. Hours and spare time stay in force until they're replaced.
-- **A latest start is the last moment that will do.** From then, the remaining steps and the spare time can be over when the cloth is due, by the rules in NOTES.md, and from no later moment. If no moment will do, it's the earliest there is. With no hours, it's when the cloth is due, less its remaining steps and the spare time.
+- **A latest start is the last moment that will do.** From then, the remaining steps and the spare time can be over when the cloth is due, by the rules in NOTES.md, whether the spare time comes first or last. That's so of no later moment. If no moment will do, it's the earliest there is. With no hours, it's when the cloth is due, less its remaining steps and the spare time.
+- **Spare time covers a delay.** Until the spare time has passed since a cloth's latest start, counted in open time, its remaining steps can still be over when it's due. That leaves out a latest start that's the earliest time there is.
 - **A cloth at its latest starting time stops waiting.** If it's ready for a dip at that moment, it's listed for a bath, and the shop is open (unless the moment is the earliest time there is). After that, it's listed for a bath or is waiting for opening. That it's then finished on time is only tested.
 - **A cloth is listed for a bath only if its dip, begun at once, would end less than 15 minutes after closing.** An overnight dip, which is one that's longer than any spell, only has to begin by then. A cloth that's ready for a dip is waiting for opening exactly when it fails this test. This is a rule for the lists alone, since `immerse` accepts a cloth at any hour.
 - **A shop that sleeps until `changes_at` misses the latest start of no cloth that's waiting for a bath.** It also wakes when a bath that has cloths listed for it goes stale, and when a cloth joins or leaves those waiting for opening. `changes_at` is always in the future. It gives no warning of other latest starts, such as that of a cloth that's waiting for sun or for the dyer.

@@ -306,8 +306,8 @@ export fn Workshop.set_hours(edit self, week_begins: Moment, spells: [Spell], ho
   @schedule.set_hours(week_begins, spells, holidays)
 }
 
-// Says how much open time to keep in hand before every cloth is due, including those that are
-// already taken on. It starts at zero.
+// Says how much open time to keep in hand for every cloth, including those that are already taken
+// on. A shorter delay at a cloth's latest start doesn't make it late. It starts at zero.
 export fn Workshop.set_spare_time(edit self, spare_time: Duration) fails Refusal {
   claim succeeds == (spare_time >= 0s)
   claim if succeeds { @schedule.spare_time == spare_time } else { self == old self }

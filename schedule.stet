@@ -1,5 +1,7 @@
 // When a cloth's steps can be done.
 
+part proofs/schedule
+
 import ./cloth { Cloth, Step }
 import ./hours { Holiday, Hours, earliest }
 import ./refusal { Refusal }
@@ -11,7 +13,7 @@ const lifting_micros = 15m.micros()
 pub type Schedule {
   // Until it has hours, the shop is always open.
   pub readonly hours: Hours? = none,
-  // How much open time is kept in hand before every cloth is due.
+  // How much open time is kept in hand for every cloth.
   pub readonly spare_time: Duration = 0s,
 }
   claim @spare_time >= 0s
@@ -39,8 +41,8 @@ pub fn Schedule.set_spare_time(edit self, spare_time: Duration) fails Refusal {
   @spare_time = spare_time
 }
 
-// Returns the last moment at which a cloth's next step can begin, for its steps and then the spare
-// time to be over when it's due.
+// Returns the last moment at which a cloth's next step can begin, for the cloth to be on time
+// whether the spare time is used up before its steps or after them.
 pub fn Schedule.latest_start(self, cloth: Cloth) -> Moment {
   spec needed = micros_for(cloth.steps[cloth.done..]) + @spare_time.micros()
 
@@ -61,10 +63,41 @@ pub fn Schedule.latest_start(self, cloth: Cloth) -> Moment {
   claim result == earliest or not @holds_back(cloth, result)
 
   steps = cloth.steps[cloth.done..]
-  var start = @latest_begin(Step { action: :wax, takes: @spare_time }, cloth.due)
+  spare_after = @plan_back(steps, @spare_time, cloth.due)
+  proof @spare_time_can_come_first(steps, spare_after, cloth.due)
+  hours = @hours else return spare_after
+  next = steps.first() else return spare_after
+  if @spare_time == 0s { return spare_after }
+
+  // A step that runs on overnight can leave spare time at the end, and yet none before closing.
+  last_chance = @plan_back(steps, 0s, cloth.due)
+  spare_before = hours.count_back(@spare_time, last_chance)
+  length = if next.action is :dip(_) | :boil { attended(next.takes, hours) } else { 0 }
+  start = hours.last_open_for(length, min(spare_before, spare_after))
+  prove if start != earliest { @keeps_spare_time(steps, start, cloth.due) } by {
+    @can_begin_sooner(steps, start, spare_after, @spare_time, cloth.due)
+    hours.open_time_adds_up(start.micros(), spare_before.micros(), last_chance.micros())
+  }
+
+  prove every begin: Moment {
+    if @keeps_spare_time(steps, begin, cloth.due) { begin <= start }
+  }
+
+  start
+}
+
+// Returns the last moment at which some steps can begin, to be over with `spare` left at `due`.
+fn Schedule.plan_back(self, steps: [Step], spare: Duration, due: Moment) -> Moment {
+  proved require spare >= 0s and every step in steps { step.takes >= 0s }
+  claim @is_last_chance(result, steps, spare, due)
+  claim if @hours is none {
+    result.micros() == max(due.micros() - micros_for(steps) - spare.micros(), earliest.micros())
+  }
+
+  var start = @latest_begin(Step { action: :wax, takes: spare }, due)
   for at, step in reverse steps {
     // A later start for the steps that follow never forces an earlier one for this step.
-    invariant @is_latest_start(start, steps[at..], cloth.due)
+    invariant @is_last_chance(start, steps[at..], spare, due)
 
     start = @latest_begin(step, start)
   }
@@ -195,12 +228,36 @@ pub spec fn Schedule.has_hours(
     and hours.observes(holidays)
 }
 
-// Whether `start` is the last moment from which the steps can be finished, or else the earliest
-// Moment, if there's no such time.
+// Whether `start` is the last moment that keeps the spare time, or else the earliest Moment, if
+// there's no such time.
 pub spec fn Schedule.is_latest_start(self, start: Moment, steps: [Step], due: Moment) -> Bool {
   opaque
-  (start == earliest or @can_finish(steps, start, @spare_time, due)) and every begin: Moment {
-    if @can_finish(steps, begin, @spare_time, due) { begin <= start }
+  (start == earliest or @keeps_spare_time(steps, start, due)) and every begin: Moment {
+    if @keeps_spare_time(steps, begin, due) { begin <= start }
+  }
+}
+
+// Whether there's room from `begin` for the steps and then the spare time, and also for the spare
+// time and then the steps.
+spec fn Schedule.keeps_spare_time(self, steps: [Step], begin: Moment, due: Moment) -> Bool {
+  @can_finish(steps, begin, @spare_time, due) and any later: Moment {
+    @fits(Step { action: :wax, takes: @spare_time }, begin, later)
+      and @can_finish(steps, later, 0s, due)
+  }
+}
+
+// Whether `start` is the last moment from which the steps can be finished with `spare` left, or
+// else the earliest Moment.
+spec fn Schedule.is_last_chance(
+  self,
+  start: Moment,
+  steps: [Step],
+  spare: Duration,
+  due: Moment,
+) -> Bool {
+  opaque
+  (start == earliest or @can_finish(steps, start, spare, due)) and every begin: Moment {
+    if @can_finish(steps, begin, spare, due) { begin <= start }
   }
 }
 

@@ -87,3 +87,11 @@ proof fn Hours.counting_back_is_exact(self, work: Duration, end: Moment) {
     }
   }
 }
+
+pub proof fn Hours.open_time_adds_up(self, from: Int, middle: Int, until: Int) {
+  require from <= middle <= until
+  claim @open_time(from, until) == @open_time(from, middle) + @open_time(middle, until)
+  decreases until - middle
+
+  if middle < until { @open_time_adds_up(from, middle, until - 1) }
+}

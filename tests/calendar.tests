@@ -44,13 +44,16 @@ fn Calendar.is_overnight(self, step: Step) -> Bool {
   @spells.all(spell => step.takes > spell.closes - spell.opens)
 }
 
+// Returns the first moment from `ready` on at which a step may begin.
+fn Calendar.begin_of(self, step: Step, ready: Moment) -> Moment {
+  if @spells.is_empty() { return ready }
+  is_in_one_spell = step.action is :dip(_) | :boil and not @is_overnight(step)
+  @next_open(ready, if is_in_one_spell { step.takes } else { 0s }).0
+}
+
 // Returns when a step is over, if it's begun as soon after `ready` as the hours allow.
 pub fn Calendar.end_of(self, step: Step, ready: Moment) -> Moment {
-  if @spells.is_empty() { return ready + step.takes }
-  if step.action is not :wax {
-    runs_on = step.action is :dry or @is_overnight(step)
-    return @next_open(ready, if runs_on { 0s } else { step.takes }).0 + step.takes
-  }
+  if @spells.is_empty() or step.action is not :wax { return @begin_of(step, ready) + step.takes }
 
   var left = step.takes, from = ready
   loop {
@@ -69,11 +72,23 @@ pub fn Calendar.end_of_all(self, steps: [Step], ready: Moment) -> Moment {
 }
 
 pub fn Calendar.latest_start(self, steps: [Step], due: Moment) -> Moment {
-  var in_time = due, too_late = due + 1us
-  while @end_of_all(steps, in_time) > due { in_time -= max(due - in_time, 24h) }
+  with_spare = last_moment(due, ready => @end_of_all(steps, ready) <= due)
+  next = steps.first() else return with_spare
+  hurried = Calendar { ..self, spare_time: 0s }
+  with_none = last_moment(due, ready => hurried.end_of_all(steps, ready) <= due)
+  last_moment(with_spare, ready => {
+    begins = @begin_of(next, ready)
+    begins <= with_spare and @end_of_all([], begins) <= with_none
+  })
+}
+
+// Returns the last moment, up to `limit`, that's early enough.
+fn last_moment(limit: Moment, is_in_time: fn(Moment) -> Bool) -> Moment {
+  var in_time = limit, too_late = limit + 1us
+  while not is_in_time(in_time) { in_time -= max(limit - in_time, 24h) }
   while too_late - in_time > 1us {
     middle = in_time + (too_late - in_time) / 2
-    if @end_of_all(steps, middle) <= due { in_time = middle } else { too_late = middle }
+    if is_in_time(middle) { in_time = middle } else { too_late = middle }
   }
 
   in_time
