@@ -49,8 +49,8 @@
 - A shade is judged once for each color, when its dips and drying are over, and not only before the boil.
 - Any order of steps is a valid recipe. Every boil needs an approval of its own, even on a cloth that was never dipped.
 - A recipe needs at least one step. A step may take no time, but not less.
-- Dips in one dye make one shade, however long each takes, as long as there's only drying between them.
-- A further dip repeats the cloth's latest dip and the drying that followed it, with the same times.
+- Dips in one dye make one shade, however long each takes and whichever are marked as overnight, as long as there's only drying between them.
+- A further dip repeats the cloth's latest dip and the drying that followed it, with the same times and marks.
 - The dyer may take back an approval by asking for further dips, until the cloth goes on to another step. That reopens a finished cloth whose recipe ended with a dip or its drying.
 - A dye is refused if it has no strength, is never fresh, or needs more cloth to be worth mixing than a bath can take. There's no limit on the number of dyes.
 - Each dye has one bath at a time. Mixing is accepted even if no list called for it, and what was left of the old bath is lost.

@@ -109,6 +109,18 @@ test "a cloth uses up strength as it goes in, and again for each further dip" {
   expect shop.fresh_bath(0, at(1h))?.strength_left == 200
 }
 
+test "progress shows the overnight mark, and further dips repeat it" {
+  var shop = Workshop.new()
+  _ = shop.add_dye(indigo_dye)
+  marked = Step { action: :dip(0), takes: 2h, is_overnight: true }
+  _ = shop.add_cloth([marked], 700, no_deadline)
+  shop.mix_bath(0, at(8h))
+  shop.immerse(0, at(8h))
+  shop.finish_step(0, 0)
+  shop.add_dips(0, 1)
+  expect shop.progress(0) == Progress { steps: [marked, marked], done: 1, need: :dip(0) }
+}
+
 test "a dip that began in a fresh bath can be finished after the bath is replaced" {
   var shop = Workshop.new()
   _ = shop.add_dye(indigo_dye)

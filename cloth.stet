@@ -6,7 +6,12 @@ import ./refusal { Refusal }
 pub type Action = wax | dip(Int) | dry | boil
 
 // One step of a recipe, and about how long it takes.
-pub data Step { action: Action, takes: Duration }
+pub data Step {
+  action: Action,
+  takes: Duration,
+  // Marks a dip or a boil that can be left overnight. On waxing or drying, it changes nothing.
+  is_overnight: Bool = false,
+}
 
 // What a cloth needs next. One that needs to `soak` is in a bath now. One that needs `nothing` is
 // finished, and one that's `withdrawn` never will be.

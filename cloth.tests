@@ -46,6 +46,12 @@ test "dips in one dye make one shade, however long each of them takes" {
   expect needs_of([longer, dry, indigo]) == [:dip(0), :dry, :dip(0), :judgment]
 }
 
+test "the overnight mark has no bearing on which dips make one shade" {
+  marked = Step { ..indigo, is_overnight: true }
+  expect needs_of([indigo, marked]) == [:dip(0), :dip(0), :judgment]
+  expect needs_of([marked, dry, indigo]) == [:dip(0), :dry, :dip(0), :judgment]
+}
+
 test "dips in two dyes make two shades, even if they take the same time" {
   expect needs_of([indigo, Step { ..soga, takes: indigo.takes }])
     == [:dip(0), :judgment, :dip(1), :judgment]
