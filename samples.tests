@@ -27,8 +27,10 @@ pub const sat = 120h
 pub const sun = 144h
 pub const a_week = 168h
 
-// Both of these shops are closed on Sundays.
+// These shops are all closed on Sundays.
 pub const eight_to_four = List.filled_by(6, day => spell_on(day, 8h, 16h))
+
+pub const longer_saturday = eight_to_four[..5] + [spell_on(5, 8h, 18h)]
 
 pub const with_lunch =
   [0, 1, 2, 3, 4, 5].flat_map(day => [spell_on(day, 8h, 12h), spell_on(day, 13h, 16h)])

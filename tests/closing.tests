@@ -4,12 +4,14 @@ import ../batik { Workshop, no_deadline }
 import ../cloth { Step }
 import ../jobs { Job }
 import ../samples {
-  a_week, at, boil, dry, eight_to_four, indigo_dye, sat, soga, soga_dye, sun, tue, wax, wed,
-  with_lunch,
+  a_week, at, boil, dry, eight_to_four, fri, indigo_dye, longer_saturday, sat, soga, soga_dye, sun,
+  tue, wax, wed, with_lunch,
 }
 import ../week { Spell }
 
 fn dip(takes: Duration) -> Step { Step { action: :dip(0), takes } }
+
+fn marked(step: Step) -> Step { Step { ..step, is_overnight: true } }
 
 fn shop_open(spells: [Spell] = eight_to_four) -> Workshop {
   var shop = Workshop.new()
@@ -69,6 +71,25 @@ test "an overnight dip may go in until 15 minutes after closing" {
   _ = shop.add_cloth([dip(12h)], 700, at(wed + 12h))
   expect outline(shop, tue + 16h + 14m) == ("|0||", tue + 16h + 15m)
   expect outline(shop, tue + 16h + 15m) == ("|||0", wed + 8h)
+}
+
+test "a marked soak is still listed on Monday when Saturday becomes long enough for it" {
+  var shop = shop_open(longer_saturday)
+  _ = shop.add_cloth([marked(dip(9h))], 700, at(fri + 16h))
+  expect outline(shop, 8h) == ("|0||", 16h + 15m)
+}
+
+test "an unmarked soak waits for the one spell that's long enough for it" {
+  var shop = shop_open(longer_saturday)
+  _ = shop.add_cloth([dip(9h)], 700, at(fri + 16h))
+  expect outline(shop, 8h) == ("|||0", sat + 8h)
+}
+
+test "a marked dip may go in until 15 minutes after closing, however short it is" {
+  var shop = shop_open()
+  _ = shop.add_cloth([marked(dip(2h))], 700, no_deadline)
+  expect outline(shop, 16h + 14m) == ("|0||", 16h + 15m)
+  expect outline(shop, 16h + 15m) == ("|||0", tue + 8h)
 }
 
 test "the lists don't change for a spell that's too short for the dip" {

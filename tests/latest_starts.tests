@@ -4,11 +4,13 @@ import ../batik { Workshop, no_deadline }
 import ../cloth { Action, Step }
 import ../hours { Holiday, earliest }
 import ../samples {
-  a_week, at, eight_to_four, fri, indigo_dye, sat, sun, thu, tue, wed, with_lunch,
+  a_week, at, eight_to_four, fri, indigo_dye, longer_saturday, sat, sun, thu, tue, wed, with_lunch,
 }
 import ../week { Spell }
 
 fn step(action: Action, takes: Duration) -> Step { Step { action, takes } }
+
+fn marked(action: Action, takes: Duration) -> Step { Step { action, takes, is_overnight: true } }
 
 // Returns a shop with one cloth, and no hours yet.
 fn shop_with(recipe: [Step], due: Moment) -> Workshop {
@@ -108,6 +110,18 @@ test "a dip or a boil that's longer than any spell runs on like drying" {
   expect start_for([step(action, 12h)], wed + 12h) == tue + 16h
   expect start_for([step(action, 8h + 1us)], wed + 12h) == tue + 16h
   expect start_for([step(action, 8h)], wed + 12h) == tue + 8h
+}
+
+test "a marked dip or boil runs on like drying, whatever its length and the hours" {
+  spells = each(eight_to_four, longer_saturday)
+  expect start_for([marked(:dip(0), 9h)], fri + 16h, spells: spells) == thu + 16h
+  expect start_for([marked(:boil, 40m)], tue + 8h, spells: spells) == 16h
+  expect start_for([step(:boil, 40m)], tue + 8h, spells: spells) == 15h + 20m
+}
+
+test "on waxing or drying, the mark changes nothing" {
+  expect start_for([marked(:wax, 3h)], tue + 9h) == 14h
+  expect start_for([marked(:dry, 3h)], tue + 9h) == 16h
 }
 
 test "a dip goes back to a spell that's long enough for it" {
