@@ -64,6 +64,35 @@ test "a crew that's behind by less than the spare time is still on time" (seed: 
   }
 }
 
+// Returns the same hours, but with some of the spells closing later.
+fn lengthened(edit rng: random.Rng, calendar: Calendar) -> Calendar {
+  var spells = copy calendar.spells
+  for number, edit spell in spells {
+    next_opening = calendar.spells.get(number + 1)?.opens else a_week
+    if rng.below(3) == 0 {
+      spell.closes += 5m * rng.below((next_opening - spell.closes) / 5m)
+    }
+  }
+
+  Calendar { ..calendar, spells }
+}
+
+test "opening for longer never costs time to a cloth whose steps are marked" (seed: u64) {
+  var rng = random.new(seed), shorter = random_hours(edit rng)
+  shorter.spare_time = random_time(edit rng, 10h) * rng.below(2)
+  longer = lengthened(edit rng, shorter)
+  for _ in 0..20 {
+    (steps, due) = random_order(edit rng)
+    recipe = steps.map(step => Step { ..step, is_overnight: true })
+    start = listed_start(shorter, recipe, due)
+    expect listed_start(longer, recipe, due) >= start
+
+    var shop = shop_with(longer)
+    _ = shop.add_cloth(recipe, 1000, due)
+    expect shop.work_lists(start).waiting_for_opening.is_empty()
+  }
+}
+
 test "the lists change exactly when a cloth joins or leaves those waiting for opening" (seed: u64) {
   var rng = random.new(seed)
   calendar = random_hours(edit rng)
