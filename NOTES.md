@@ -33,7 +33,8 @@
 - Every step begins while the shop is open, and there may be gaps between steps.
 - Waxing uses only open time. Spare time counts as one last waxing, even when it's zero.
 - Drying runs on while the shop is closed.
-- A dip or a boil lies wholly within one spell. One that's longer than the week's longest spell is an overnight job, and runs on like drying. Holidays don't change which jobs those are.
+- A dip or a boil lies wholly within one spell. One that the recipe marks is an overnight job, whatever its length and the hours, and runs on like drying. So is an unmarked one that's longer than the week's longest spell. Holidays don't change which jobs those are.
+- On waxing or drying, the mark changes nothing.
 - Planning stays quick, however far off a due time is, and however long a step or a holiday.
 
 ### Dips near closing

@@ -70,12 +70,14 @@ Each name below begins with `batik_Workshop_`, and out/batik.h has the details.
 
 - A refused call returns its reason, and `batik_message` puts that in words.
 - A withdrawn cloth is off the lists for good, and its progress has the need `batik_Need_withdrawn`. If cracked wax is noticed just after `immerse`, keep the cloth out and call `batik_Workshop_withdraw(&shop, cloth, true)`, so that another can have its place in the bath. If a new bath has been mixed since `immerse`, that one gains nothing.
-- A ready cloth is on the list `waiting_for_opening`, and under no dye, unless its dip would end less than 15 minutes after closing. The other lists keep their cloths at any hour, so it's up to the shop not to begin a boil that won't fit. To open from 08:00 to 16:00 on Mondays, with `monday` at some Monday's 00:00:
+- A ready cloth is on the list `waiting_for_opening`, and under no dye, unless its dip would end less than 15 minutes after closing. An overnight dip only has to begin by then. The other lists keep their cloths at any hour, so it's up to the shop not to begin a boil that won't fit. To open from 08:00 to 16:00 on Mondays, with `monday` at some Monday's 00:00:
   ```c
   batik_Spell spell = {.opens = 8 * 60 * MINUTE, .closes = 16 * 60 * MINUTE};
   batik_NothingOrRefusal answer =
     batik_Workshop_set_hours(&shop, monday, (batik_SpellSlice){&spell, 1}, (batik_HolidaySlice){NULL, 0});
   ```
+- Set a step's `is_overnight` if it's a dip or a boil that can be left overnight. It then only has to begin while the shop is open, whatever its length and the hours. On waxing or drying, the mark changes nothing. It has to be 0 or 1, which isn't checked, so initialize the whole step.
+- An unmarked dip or boil is an overnight job only while it's longer than the week's longest spell. So opening for longer can make its cloth late: once Saturday is open for 10 hours, an unmarked 9-hour dip waits for Saturday.
 - Weights are grams of dry cloth. Times are microseconds, from any starting point. A time beyond ±2⁵⁹, a duration beyond ±2⁶⁰ or an action or refusal of no known kind aborts the process, as does running out of memory, unless the call is inside `batik_TRY`. Even then, don't use that workshop again.
 - While a cloth with `batik_no_deadline` is waiting, `changes_at` can be thousands of years away, so cap it before you turn it into a timer's units.
 - Free lists with `batik_drop_WorkLists`, and a cloth's progress with `batik_drop_Progress`. Nothing else may use a workshop while a report is being made to it.
@@ -97,7 +99,7 @@ These hold for any series of calls, with any number of cloths and dyes. A withdr
 - **A latest start is the last moment that will do.** From then, the remaining steps and the spare time can be over when the cloth is due, by the rules in NOTES.md, whether the spare time comes first or last. That's so of no later moment. If no moment will do, it's the earliest there is. With no hours, it's when the cloth is due, less its remaining steps and the spare time.
 - **Spare time covers a delay.** Until the spare time has passed since a cloth's latest start, counted in open time, its remaining steps can still be over when it's due. That leaves out a latest start that's the earliest time there is.
 - **A cloth at its latest starting time stops waiting.** If it's ready for a dip at that moment, it's listed for a bath, and the shop is open (unless the moment is the earliest time there is). After that, it's listed for a bath or is waiting for opening. That it's then finished on time is only tested.
-- **A cloth is listed for a bath only if its dip, begun at once, would end less than 15 minutes after closing.** An overnight dip, which is one that's longer than any spell, only has to begin by then. A cloth that's ready for a dip is waiting for opening exactly when it fails this test. This is a rule for the lists alone, since `immerse` accepts a cloth at any hour.
+- **A cloth is listed for a bath only if its dip, begun at once, would end less than 15 minutes after closing.** An overnight dip, which is one that's marked or is longer than any spell, only has to begin by then. A cloth that's ready for a dip is waiting for opening exactly when it fails this test. This is a rule for the lists alone, since `immerse` accepts a cloth at any hour.
 - **A shop that sleeps until `changes_at` misses the latest start of no cloth that's waiting for a bath.** It also wakes when a bath that has cloths listed for it goes stale, and when a cloth joins or leaves those waiting for opening. `changes_at` is always in the future. It gives no warning of other latest starts, such as that of a cloth that's waiting for sun or for the dyer.
 - **Baths are called for when they're justified, and only then.** A fresh bath is used until no ready cloth fits. Each new one needs enough ready cloth, or a cloth that can't wait, and the cloths that are left waiting are too few for another.
 - **No bath is called for a little cloth that could wait.** Each new batch weighs at least `worth_mixing`, or has a cloth that can't wait, or uses more than half of the bath's strength. So it can still be lighter than `worth_mixing`.
@@ -120,6 +122,7 @@ out/batik.h labels the workshop's `every method` claims as not proved, but `stet
 - Just when a light cloth gives way to a heavy one, and that asking again after each report doesn't leave the bath with too little in it after all.
 - That the lists stay just the same until `changes_at`, and do differ then.
 - That a crew with hands to spare, which follows the lists, is never refused, and finishes every cloth on time, with the spare time left, if there's no rain and no further dip. That's with hours or without. Each latest start and each set of lists is proved, but not a whole run of them. The library doesn't know how many people or tubs there are.
+- That opening for longer never brings forward the latest start of a cloth whose dips and boils are all marked.
 - That planning stays quick. test/hosts.sh plans 10,000 waxings that each span 18,000 years and 100,000 holidays, and withdraws 100,000 cloths.
 - The C interface and the C programs. test/hosts.sh runs the C tests and the shop under the address and undefined-behavior sanitizers.
 

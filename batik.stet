@@ -362,7 +362,7 @@ export fn Workshop.work_lists(self, now: Moment) -> WorkLists {
   // So none of those goes into a bath, or counts toward a batch.
   claim every dips in result.dips {
     every job in dips.all_jobs() {
-      @schedule.is_out_in_time(@cloths[job.cloth].steps[job.step].takes, now)
+      @schedule.is_out_in_time(@cloths[job.cloth].steps[job.step], now)
     }
   }
 

@@ -156,11 +156,11 @@ spec fn top_dye_after(finished: [Step]) -> Int? {
   }
 }
 
-// Returns how long the dip takes that the cloth is ready for, if it's ready for one.
-pub fn Cloth.dip_time(self) -> Duration? {
-  claim result == if @need() is :dip(_) { some(@steps[@done].takes) } else { none }
+// Returns the dip that the cloth is ready for, if it's ready for one.
+pub fn Cloth.ready_dip(self) -> Step? {
+  claim result == if @need() is :dip(_) { some(@steps[@done]) } else { none }
 
-  if @need() is :dip(_) { @steps[@done].takes } else { none }
+  if @need() is :dip(_) { @steps[@done] } else { none }
 }
 
 // Returns the dye that the cloth is in, if it's listed as being in a bath.

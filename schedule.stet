@@ -72,7 +72,7 @@ pub fn Schedule.latest_start(self, cloth: Cloth) -> Moment {
   // A step that runs on overnight can leave spare time at the end, and yet none before closing.
   last_chance = @plan_back(steps, 0s, cloth.due)
   spare_before = hours.count_back(@spare_time, last_chance)
-  length = if next.action is :dip(_) | :boil { attended(next.takes, hours) } else { 0 }
+  length = if next.action is :dip(_) | :boil { attended(next, hours) } else { 0 }
   start = hours.last_open_for(length, min(spare_before, spare_after))
   prove if start != earliest { @keeps_spare_time(steps, start, cloth.due) } by {
     @can_begin_sooner(steps, start, spare_after, @spare_time, cloth.due)
@@ -127,15 +127,15 @@ fn Schedule.latest_begin(self, step: Step, end: Moment) -> Moment {
   match step.action {
     :wax => hours.count_back(step.takes, end)
     :dry => hours.last_open_for(0, end - step.takes)
-    :dip(_) | :boil => hours.last_open_for(attended(step.takes, hours), end - step.takes)
+    :dip(_) | :boil => hours.last_open_for(attended(step, hours), end - step.takes)
   }
 }
 
 // Whether a cloth is ready for a dip, but has to wait for the shop to open.
 pub fn Schedule.holds_back(self, cloth: Cloth, now: Moment) -> Bool {
-  claim result == (cloth.dip_time() is some(takes) and not @is_out_in_time(takes, now))
+  claim result == (cloth.ready_dip() is some(dip) and not @is_out_in_time(dip, now))
 
-  @hours is not none and cloth.dip_time() is some(takes) and not @allows_dip(takes, now)
+  @hours is not none and cloth.ready_dip() is some(dip) and not @allows_dip(dip, now)
 }
 
 // Returns the next moment at which `holds_back` changes its answer for any of these cloths.
@@ -153,28 +153,27 @@ pub fn Schedule.next_change(self, cloths: [Cloth], now: Moment) -> Moment? {
   }
 
   if @hours is none { return none }
-  @next_change_for(cloths.filter_map(cloth => cloth.dip_time()), now)
+  @next_change_for(cloths.filter_map(cloth => cloth.ready_dip()), now)
 }
 
-// Whether a dip that takes so long may be listed at `now`.
-fn Schedule.allows_dip(self, takes: Duration, now: Moment) -> Bool {
-  claim result == @is_out_in_time(takes, now)
+// Whether a dip may be listed at `now`.
+fn Schedule.allows_dip(self, dip: Step, now: Moment) -> Bool {
+  claim result == @is_out_in_time(dip, now)
 
   hours = @hours else return true
-  now.micros() + attended(takes, hours) < hours.last_spell(now).closes + lifting_micros
+  now.micros() + attended(dip, hours) < hours.last_spell(now).closes + lifting_micros
 }
 
 // Returns the next moment at which `allows_dip` changes its answer for any of these dips.
-fn Schedule.next_change_for(self, dips: [Duration], now: Moment) -> Moment? {
-  proved require every takes in dips { takes >= 0s }
+fn Schedule.next_change_for(self, dips: [Step], now: Moment) -> Moment? {
+  proved require every dip in dips { dip.takes >= 0s }
   claim if result is some(first) {
-    first > now
-      and any takes in dips { @is_out_in_time(takes, first) != @is_out_in_time(takes, now) }
+    first > now and any dip in dips { @is_out_in_time(dip, first) != @is_out_in_time(dip, now) }
   }
 
-  claim every takes in dips {
+  claim every dip in dips {
     every later: Moment {
-      if later > now and @is_out_in_time(takes, later) != @is_out_in_time(takes, now) {
+      if later > now and @is_out_in_time(dip, later) != @is_out_in_time(dip, now) {
         result is some(first) and first <= later
       }
     }
@@ -182,7 +181,7 @@ fn Schedule.next_change_for(self, dips: [Duration], now: Moment) -> Moment? {
 
   hours = try @hours
   time_left = hours.last_spell(now).closes + lifting_micros - now.micros()
-  lengths = dips.map(takes => attended(takes, hours))
+  lengths = dips.map(dip => attended(dip, hours))
 
   // The longest dip that's allowed is the first to stop being so, and the shortest of the others is
   // the first to fit in a spell.
@@ -201,13 +200,17 @@ fn Schedule.next_change_for(self, dips: [Duration], now: Moment) -> Moment? {
   changes.min()
 }
 
-// How many microseconds the shop has to stay open for a dip or a boil. One that's too long for any
-// spell is an overnight job, and only has to be begun.
-fn attended(takes: Duration, hours: Hours) -> Int {
-  claim result == if is_overnight(takes, hours) { 0 } else { takes.micros() }
+// How many microseconds the shop has to stay open for a dip or a boil. One that's marked, or is too
+// long for any spell, is an overnight job, and only has to be begun.
+fn attended(step: Step, hours: Hours) -> Int {
+  claim result == if is_overnight(step, hours) { 0 } else { step.takes.micros() }
   claim result <= hours.week.longest < 168h.micros()
 
-  if takes.micros() > hours.week.longest { 0 } else { takes.micros() }
+  if step.is_overnight or step.takes.micros() > hours.week.longest {
+    0
+  } else {
+    step.takes.micros()
+  }
 }
 
 // The rest of this file defines the terms that the claims use.
@@ -294,24 +297,24 @@ spec fn Schedule.fits(self, step: Step, begin: Moment, end: Moment) -> Bool {
   match step.action {
     :wax => hours.has_time_for(step.takes, begin, end)
     :dry => runs_on
-    :dip(_) | :boil if is_overnight(step.takes, hours) => runs_on
+    :dip(_) | :boil if is_overnight(step, hours) => runs_on
     :dip(_) | :boil => has_run and hours.stays_open(begin.micros(), step.takes.micros())
   }
 }
 
 // Whether a dip that's begun at `now` ends less than 15 minutes after the closing of a spell that
 // has opened. If any spell will do, so will the most recent one, since it closes last.
-pub spec fn Schedule.is_out_in_time(self, takes: Duration, now: Moment) -> Bool {
+pub spec fn Schedule.is_out_in_time(self, dip: Step, now: Moment) -> Bool {
   opaque
   hours = @hours else return true
-  ends = now.micros() + if is_overnight(takes, hours) { 0 } else { takes.micros() }
+  ends = now.micros() + if is_overnight(dip, hours) { 0 } else { dip.takes.micros() }
   any span: Span {
     hours.has(span) and span.opens <= now.micros() and ends < span.closes + 15m.micros()
   }
 }
 
-spec fn is_overnight(takes: Duration, hours: Hours) -> Bool {
-  every spell in hours.week.spells { takes > spell.closes - spell.opens }
+spec fn is_overnight(step: Step, hours: Hours) -> Bool {
+  step.is_overnight or every spell in hours.week.spells { step.takes > spell.closes - spell.opens }
 }
 
 spec fn micros_for(steps: [Step]) -> Int { steps.sum(step => step.takes.micros()) }

@@ -53,7 +53,7 @@ proof fn Schedule.can_begin_sooner(
     and steps.first() is some(first)
     and hours.stays_open(
       begin.micros(),
-      if first.action is :dip(_) | :boil { attended(first.takes, hours) } else { 0 },
+      if first.action is :dip(_) | :boil { attended(first, hours) } else { 0 },
     )
   claim @can_finish(steps, begin, spare, due)
 }

@@ -41,7 +41,7 @@ fn Calendar.next_open(self, ready: Moment, length: Duration) -> (Moment, Moment)
 }
 
 fn Calendar.is_overnight(self, step: Step) -> Bool {
-  @spells.all(spell => step.takes > spell.closes - spell.opens)
+  step.is_overnight or @spells.all(spell => step.takes > spell.closes - spell.opens)
 }
 
 // Returns the first moment from `ready` on at which a step may begin.

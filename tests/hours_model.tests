@@ -23,7 +23,7 @@ fn random_time(edit rng: random.Rng, most: Duration) -> Duration {
 fn random_step(edit rng: random.Rng) -> Step {
   action = [Action.wax, :dip(0), :dry, :boil][rng.below(4)]
   most = [10m, 2h, 12h, 100h][rng.below(4)]
-  Step { action, takes: random_time(edit rng, most) }
+  Step { action, takes: random_time(edit rng, most), is_overnight: rng.below(4) == 0 }
 }
 
 // Returns a recipe and when it's due.
@@ -98,7 +98,8 @@ test "the lists change exactly when a cloth joins or leaves those waiting for op
   calendar = random_hours(edit rng)
   var shop = shop_with(calendar), dips = List<Step>()
   for _ in 0..=rng.below(3) {
-    dips.push(Step { action: :dip(0), takes: 5m * rng.below([3, 30, 200][rng.below(3)]) })
+    takes = 5m * rng.below([3, 30, 200][rng.below(3)])
+    dips.push(Step { action: :dip(0), takes, is_overnight: rng.below(4) == 0 })
     _ = shop.add_cloth(dips.last_items(1), 1000, no_deadline)
   }
 

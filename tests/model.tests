@@ -272,7 +272,8 @@ fn random_piece(edit rng: random.Rng, model: Model, now: Moment) -> Piece {
   for _ in 0..=rng.below(6) {
     actions = [Action.wax, main, main, :dip(rng.below(model.dyes.size)), :dry, :dry, :boil]
     takes = [15m, 15m, 5m][rng.below(3)] * rng.below(9)
-    to_do.push(Step { action: actions[rng.below(actions.size)], takes })
+    is_overnight = rng.below(4) == 0
+    to_do.push(Step { action: actions[rng.below(actions.size)], takes, is_overnight })
   }
 
   due = now + 15m * rng.below(100)

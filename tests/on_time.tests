@@ -18,7 +18,7 @@ const dyes = [
 
 type Grams = u32 where 1 <= it <= 800
 type Kind = waxing | blue | brown | red | yellow | drying | boiling
-type Task { kind: Kind, minutes: u8 }
+type Task { kind: Kind, minutes: u8, is_overnight: Bool }
 
 // `spare_minutes` is how much longer the cloth is given than its steps take.
 type Order { first: Task, rest: List<Task>, grams: Grams, spare_minutes: u8 }
@@ -34,7 +34,11 @@ table action_of(kind: Kind) -> Action {
 }
 
 fn step_of(task: Task) -> Step {
-  Step { action: action_of(task.kind), takes: Int(task.minutes) * 1m }
+  Step {
+    action: action_of(task.kind),
+    takes: Int(task.minutes) * 1m,
+    is_overnight: task.is_overnight,
+  }
 }
 
 // A workshop with hands enough to begin all that's listed at once, and a dyer who's easy to please.
@@ -133,8 +137,12 @@ test "nor is one that keeps hours, and it has the spare time left" (
 test "300 cloths are on time from 8 to 16, though they have days in which to wait for company" {
   var rng = random.new(each(1, 2, 3)), orders = List<Order>()
   for _ in 0..300 {
-    tasks =
-      List.filled_by(7, _ => Task { kind: Kind.all[rng.below(7)], minutes: u8(rng.below(240)) })
+    tasks = List.filled_by(7, _ => Task {
+      kind: Kind.all[rng.below(7)],
+      minutes: u8(rng.below(240)),
+      is_overnight: rng.below(4) == 0,
+    })
+
     grams = Grams(1 + rng.below(200))
     orders.push(Order {
       first: tasks[0],

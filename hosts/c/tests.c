@@ -198,6 +198,28 @@ static void test_a_dip_waits_for_the_opening_after_a_holiday(void) {
   batik_drop_Workshop(&shop);
 }
 
+static void test_a_marked_dip_is_left_overnight(void) {
+  batik_Workshop shop;
+  batik_Workshop_new(&shop);
+  batik_Step steps[] = {dip(number(batik_Workshop_add_dye(&shop, &indigo)))};
+  int64_t unmarked = number(batik_Workshop_add_cloth(&shop, RECIPE(steps), 700, batik_no_deadline));
+  steps[0].is_overnight = true;
+  int64_t marked = number(batik_Workshop_add_cloth(&shop, RECIPE(steps), 700, batik_no_deadline));
+  batik_Spell monday = {HOURS(8), HOURS(16)};
+  ACCEPTED(batik_Workshop_set_hours(&shop, 0, (batik_SpellSlice){&monday, 1}, (batik_HolidaySlice){NULL, 0}));
+
+  batik_WorkLists lists = batik_Workshop_work_lists(&shop, HOURS(16));
+  CHECK(lists.waiting_for_opening.size == 1 && lists.waiting_for_opening.data[0].cloth == unmarked);
+  batik_JobListList baths = lists.dips.data[0].new_baths;
+  CHECK(baths.size == 1 && baths.data[0].data[0].cloth == marked);
+  batik_drop_WorkLists(&lists);
+
+  batik_ProgressOrRefusal progress = batik_Workshop_progress(&shop, marked);
+  CHECK(progress.kind == batik_ProgressOrRefusal_ok && progress.ok.steps.data[0].is_overnight);
+  batik_drop_Progress(&progress.ok);
+  batik_drop_Workshop(&shop);
+}
+
 #define LAST_TIME (INT64_C(1) << 59)
 #define LONGEST_DURATION (INT64_C(1) << 60)
 
@@ -255,6 +277,7 @@ int main(void) {
   test_each_dye_has_its_own_bath_and_list();
   test_a_cloth_that_was_kept_out_gives_its_place_to_another();
   test_a_dip_waits_for_the_opening_after_a_holiday();
+  test_a_marked_dip_is_left_overnight();
   test_the_furthest_times_do_not_wrap_around();
   test_an_argument_out_of_range_stops_the_call();
   test_a_refusal_has_a_message();
