@@ -89,6 +89,19 @@ test "a light cloth takes its place back at its latest start" {
   expect outline([job(50, at(0h)), job(100), job(920)], empty_vat()) == " | 50 920 | 100"
 }
 
+test "only a late cloth that the bath could take stops light ones giving way" {
+  expect outline([job(701, at(0h)), job(150), job(650)], vat_with(700)) == "650 | 701 150 | "
+  expect outline([job(700, at(0h)), job(150), job(650)], vat_with(700)) == "700 | 150 650 | "
+
+  ready = [job(800, at(0h)), job(150, at(0h)), job(650)]
+  expect outline(ready, vat_with(700)) == "150 | 800, 650 | "
+}
+
+test "a heavy cloth keeps its place past the latest start of one that the bath can't take" {
+  ready = [job(800, at(2h)), job(150, at(3h)), job(650)]
+  expect gather(ready, vat_with(700), at(1h)).reordered_until == at(3h)
+}
+
 test "a dye that's always worth mixing still isn't mixed for nothing" {
   vat = Vat.new(Dye { ..indigo_dye, worth_mixing: 0 })
   expect outline([], vat) == " |  | "

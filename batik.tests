@@ -1,5 +1,5 @@
 import ./jobs { Job }
-import ./samples { at, boil, dry, indigo, indigo_dye, next_week, soga, soga_dye, wax }
+import ./samples { at, boil, dry, indigo, indigo_dye, next_week, soga, soga_dye, thu, wax, wed }
 
 test "each cloth has its own number and its own progress" {
   var shop = Workshop.new()
@@ -222,6 +222,33 @@ test "the lists say when a cloth that gave way takes its place back, even if it 
   expect lists.dips[0].new_baths.map(batch => numbers(batch)) == [[2], [0, 3]]
   expect lists.changes_at == at(2h)
   expect numbers(shop.work_lists(at(2h)).dips[0].new_baths[0]) == [0, 1]
+}
+
+// A bath has 700 g left. Cloth 1 weighs 800 g and is late, cloth 2 weighs 150 g, and cloth 3 650 g.
+fn shop_with_a_late_heavy_cloth(light_due: Duration) -> Workshop {
+  var shop = Workshop.new()
+  _ = shop.add_dye(indigo_dye)
+  for (grams, due) in [(300, 9h), (800, 9h), (150, light_due), (650, thu + 16h)] {
+    _ = shop.add_cloth([Step { ..indigo, takes: 1h }], u32(grams), at(due))
+  }
+
+  shop.mix_bath(0, at(8h))
+  shop.immerse(0, at(8h))
+  shop
+}
+
+test "a late cloth that's too heavy for the fresh bath doesn't cost an extra one" {
+  (light_due, change) = each((wed + 16h, 12h), (10h, 9h))
+  lists = shop_with_a_late_heavy_cloth(light_due).work_lists(at(8h + 30m))
+  expect numbers(lists.dips[0].into_fresh_bath) == [3]
+  expect lists.dips[0].new_baths.map(batch => numbers(batch)) == [[1, 2]]
+  expect lists.changes_at == at(change)
+}
+
+test "the light cloth still takes the fresh bath back at its own latest start" {
+  dips = shop_with_a_late_heavy_cloth(light_due: 10h).work_lists(at(9h)).dips[0]
+  expect numbers(dips.into_fresh_bath) == [2]
+  expect dips.new_baths.map(batch => numbers(batch)) == [[1], [3]]
 }
 
 test "the lists say when a bath goes stale, if any cloth is listed for it" {
