@@ -26,6 +26,7 @@ pub fn gather(ready: [Job], vat: Vat, now: Moment) -> Dips {
   claim result.keeps_nobody_waiting(vat, now)
   claim result.wastes_no_dye(vat, now)
   claim result.mixes_no_scant_bath(vat.dye, now)
+  claim result.uses_the_fresh_bath(vat, now)
   claim result.is_by_urgency()
   claim result.passes_nobody_over(vat, now)
   claim if result.reordered_until is some(until) { until > now }
@@ -74,6 +75,7 @@ fn load(ready: [Job], room: u32, dye: Dye, now: Moment) -> (List<Job>, List<Job>
   claim weight(result.0) <= room
   claim every job in result.1 { weight(result.0) + job.grams > room }
   claim is_filled_fairly(result.0, result.1, room, dye, now)
+  claim is_well_used(result.0, result.1, room, dye, now)
   claim if result.2 is some(until) { until > now }
 
   // Nobody gives way unless all the light cloths together would leave the bath scant.
@@ -183,6 +185,7 @@ pub spec fn Dips.is_sound(self, vat: Vat, now: Moment) -> Bool {
     and @keeps_nobody_waiting(vat, now)
     and @wastes_no_dye(vat, now)
     and @mixes_no_scant_bath(vat.dye, now)
+    and @uses_the_fresh_bath(vat, now)
     and @passes_nobody_over(vat, now)
 }
 
@@ -223,6 +226,22 @@ pub spec fn Dips.mixes_no_scant_bath(self, dye: Dye, now: Moment) -> Bool {
 
 spec fn is_worth_a_bath(batch: [Job], dye: Dye, now: Moment) -> Bool {
   weight(batch) >= dye.worth_mixing or has_late(batch, now) or 2 * weight(batch) > dye.strength
+}
+
+// The fresh bath isn't left scant while a cloth that it has the strength for goes elsewhere, unless
+// it's taking a cloth that can't wait.
+pub spec fn Dips.uses_the_fresh_bath(self, vat: Vat, now: Moment) -> Bool {
+  if vat.bath is some(bath) and now < bath.stale_at {
+    is_well_used(@into_fresh_bath, joined(@new_baths) + @waiting, bath.strength_left, vat.dye, now)
+  } else {
+    true
+  }
+}
+
+spec fn is_well_used(batch: [Job], left_out: [Job], room: Int, dye: Dye, now: Moment) -> Bool {
+  not is_too_little(dye.strength - room + weight(batch), dye)
+    or has_late(batch, now)
+    or every job in left_out { job.grams > room }
 }
 
 // No cloth loses its place in a bath to one that's less urgent, unless it gives way to a heavy one.

@@ -346,6 +346,7 @@ export fn Workshop.work_lists(self, now: Moment) -> WorkLists {
       and result.dips[dye].keeps_nobody_waiting(vat, now)
       and result.dips[dye].wastes_no_dye(vat, now)
       and result.dips[dye].mixes_no_scant_bath(vat.dye, now)
+      and result.dips[dye].uses_the_fresh_bath(vat, now)
       and result.dips[dye].passes_nobody_over(vat, now)
   }
 
