@@ -16,6 +16,7 @@
 10. A withdrawn cloth is never listed again, counts toward no batch and calls for no bath.
 11. Withdrawing one cloth changes no other cloth's progress.
 12. If a cloth could be on time from its latest start, it still can after a delay shorter than the spare time, counted in open time. A latest start that's the earliest time there is can't be moved back to allow for that.
+13. A cloth that can't wait never gives way to a less urgent one.
 
 ## Other rules
 ### Hours and spare time
@@ -61,7 +62,7 @@
 - Cloths with the same latest starting time are listed in the order they were added.
 - A bath that's fresh takes any ready cloth that fits, however little. A new one is called for only if the cloth that's left over justifies it.
 - A bath is filled in order of urgency. A lighter cloth goes ahead only where a heavier one wouldn't fit.
-- If that would leave a bath at most half used, and with less than `worth_mixing`, the most urgent cloth that was shut out and would fit by itself goes in first. That isn't done if a cloth at its latest starting time would then be left out.
+- If that would leave a bath at most half used, and with less than `worth_mixing`, the most urgent cloth that was shut out and would fit by itself goes in first. That isn't done if a cloth at its latest starting time would then be left out, unless that cloth is too heavy for the strength that's left, even by itself.
 - The lists are advice on batching: any ready cloth may go into a fresh bath that has the strength for it.
 
 ### Withdrawing a cloth

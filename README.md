@@ -103,6 +103,7 @@ These hold for any series of calls, with any number of cloths and dyes. A withdr
 - **A shop that sleeps until `changes_at` misses the latest start of no cloth that's waiting for a bath.** It also wakes when a bath that has cloths listed for it goes stale, and when a cloth joins or leaves those waiting for opening. `changes_at` is always in the future. It gives no warning of other latest starts, such as that of a cloth that's waiting for sun or for the dyer.
 - **Baths are called for when they're justified, and only then.** A fresh bath is used until no ready cloth fits. Each new one needs enough ready cloth, or a cloth that can't wait, and the cloths that are left waiting are too few for another.
 - **No bath is called for a little cloth that could wait.** Each new batch weighs at least `worth_mixing`, or has a cloth that can't wait, or uses more than half of the bath's strength. So it can still be lighter than `worth_mixing`.
+- **A fresh bath isn't left scant for nothing.** If a cloth that it has the strength for is left out, then what it has taken and what's listed for it come to at least `worth_mixing` or more than half of its strength, or a cloth that's listed for it can't wait.
 - **Urgent cloths come first.** Each list and batch is in order of latest start, and then of when the cloths were added. A cloth is left out of a bath only if it wouldn't fit beside the more urgent ones in it, with one exception. A cloth that can still wait may give way to one that weighs more than half of a bath's strength, if its own weight is at most half and less than `worth_mixing`.
 - **Each unfinished cloth is on exactly one list,** under what it needs. Drying is held exactly while it rains.
 - **Every valid report is accepted, and no other.** That includes dyes, recipes, new baths, hours and spare time, by the rules in NOTES.md.

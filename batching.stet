@@ -49,7 +49,8 @@ pub fn gather(ready: [Job], vat: Vat, now: Moment) -> Dips {
     new_baths.push(batch)
     waiting = left_out
 
-    // Each bath leaves out fewer cloths than the last, so the first of these times is the earliest.
+    // Each time is that of the most urgent light cloth that's left out. Each bath leaves out fewer
+    // than the last, so the first of these times is the earliest.
     reordered_until = reordered_until else until
   }
 
@@ -67,7 +68,7 @@ fn justifies_mixing(ready: [Job], dye: Dye, now: Moment) -> Bool {
 // that were left out, and until when the choice holds if it isn't simply by urgency.
 //
 // Going by urgency, a few light cloths could take the bath and shut out all the heavy ones. If that
-// would leave it scant, a heavy cloth goes first, as long as those that are left out can wait.
+// would leave it scant, a heavy cloth goes first, as long as those that lose their place can wait.
 fn load(ready: [Job], room: u32, dye: Dye, now: Moment) -> (List<Job>, List<Job>, Moment?) {
   proved require are_by_urgency(ready) and room <= dye.strength
   claim is_permutation(result.0 + result.1, ready)
@@ -99,12 +100,12 @@ fn load(ready: [Job], room: u32, dye: Dye, now: Moment) -> (List<Job>, List<Job>
     prove light_weight(batch, dye) <= weight(batch)
     prove light_weight(ready, dye) == light_weight(batch + left_out, dye)
     (fuller, passed_over) = fill(ready, room, reserved: heavy)
-    if passed_over.all(job => job.latest_start > now) {
-      return (fuller, passed_over, passed_over.first()?.latest_start)
-    }
 
-    prove has_late(ready, now)
-    prove ready[0].latest_start <= now
+    // A cloth that's too heavy for this bath loses nothing, since it's left out either way.
+    until = passed_over.first_where(job => job.grams <= room)?.latest_start
+    if until is not some(late_at) or now < late_at { return (fuller, passed_over, until) }
+
+    prove has_late(batch, now)
   }
 
   (batch, left_out, none)
@@ -121,8 +122,8 @@ fn fill(ready: [Job], strength: u32, reserved: Int? = none) -> (List<Job>, List<
   claim weight(result.0) <= strength
   claim every job in result.1 { weight(result.0) + job.grams > strength }
   claim if reserved is some(at) { result.0.has(ready[at]) }
-  claim if reserved is none and ready.size > 0 and ready[0].grams <= strength {
-    result.0.has(ready[0])
+  claim if reserved is none and ready.first_where(job => job.grams <= strength) is some(first) {
+    result.0.has(first)
   }
 
   claim every job in result.1 {
@@ -137,7 +138,14 @@ fn fill(ready: [Job], strength: u32, reserved: Int? = none) -> (List<Job>, List<
     invariant weight(batch) + strength_left
       == strength - if reserved is some(kept) and kept >= at { ready[kept].grams } else { 0 }
     invariant every other in left_out { other.grams > strength_left }
-    invariant if reserved is none and at > 0 and ready[0].grams <= strength { batch.has(ready[0]) }
+    invariant if reserved is none {
+      if ready[..at].first_where(other => other.grams <= strength) is some(first) {
+        batch.has(first)
+      } else {
+        batch.is_empty()
+      }
+    }
+
     invariant if reserved is some(kept) and kept < at { batch.has(ready[kept]) }
     invariant every other in left_out {
       is_shut_out(other, batch, strength)

@@ -135,7 +135,7 @@ fn load(edit ready: List<Job>, room: Int) -> List<Job> {
 }
 
 // Loads a bath by urgency, unless that leaves it scant and a cloth that was shut out can go first.
-// In that case it notes when each cloth that's left out would object.
+// In that case it notes when each cloth that's left out, and would fit by itself, would object.
 fn load_well(
   edit ready: List<Job>,
   edit objections: List<Moment>,
@@ -150,9 +150,10 @@ fn load_well(
 
   var others = ready.filter(job => job != first)
   _ = load(edit others, room - first.grams)
-  if others.any(job => now >= job.latest_start) { return load(edit ready, room) }
+  objectors = others.filter(job => job.grams <= room)
+  if objectors.any(job => now >= job.latest_start) { return load(edit ready, room) }
 
-  objections.extend(others.map(job => job.latest_start))
+  objections.extend(objectors.map(job => job.latest_start))
   batch = ready.filter(job => not others.has(job))
   ready = others
   batch
@@ -364,5 +365,25 @@ test "the library agrees with the model, through days of right and wrong reports
     }
 
     expect_agreement(shop, model, now)
+  }
+}
+
+// Those days seldom have many cloths ready at once beside a bath that's only a little used.
+test "it agrees on who gives way in a bath that's partly used" (seed: u64) {
+  var rng = random.new(seed)
+  for _ in 0..20 {
+    var shop = Workshop.new(), model = Model { dyes: [random_dye(edit rng)] }
+    _ = shop.add_dye(model.dyes[0])
+    for _ in 0..2 + rng.below(6) {
+      (grams, due) = (u32(50 + 50 * rng.below(16)), at(15m * rng.below(8)))
+      to_do = [Step { action: :dip(0), takes: 0s }]
+      _ = shop.add_cloth(to_do, grams, due)
+      model.pieces.push(Piece { grams, due, to_do, latest_start: due })
+    }
+
+    shop.mix_bath(0, at(0h))
+    model.tubs[0] = Tub { serial: 0, mixed_at: at(0h) }
+    expect refusal_of(edit shop, 0, :immerse, at(0h)) == model.hear(0, :immerse, at(0h))
+    for quarter in 0..8 { expect_agreement(shop, model, at(15m * quarter)) }
   }
 }
