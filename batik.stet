@@ -338,6 +338,17 @@ export fn Workshop.work_lists(self, now: Moment) -> WorkLists {
 
   claim every job in result.waiting_for_opening { not @cloths[job.cloth].is_withdrawn }
   claim result.is_by_urgency()
+
+  // On every list and for every bath, a cloth with no deadline comes after those that have one, and
+  // after those that were added before it.
+  claim every number, cloth in @cloths {
+    every at, other in @cloths {
+      if cloth.due == no_deadline and (other.due != no_deadline or at < number) {
+        job_for(at, other, @schedule).is_ahead_of(job_for(number, cloth, @schedule))
+      }
+    }
+  }
+
   claim every job in result.boil { @cloths[job.cloth].is_approved }
   claim if @is_raining { result.dry.is_empty() } else { result.waiting_for_sun.is_empty() }
 
