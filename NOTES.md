@@ -17,6 +17,7 @@
 11. Withdrawing one cloth changes no other cloth's progress.
 12. If a cloth could be on time from its latest start, it still can after a delay shorter than the spare time, counted in open time. A latest start that's the earliest time there is can't be moved back to allow for that.
 13. A cloth that can't wait never gives way to a less urgent one.
+14. Cloths with no deadline are in the order they were added, on every list.
 
 ## Other rules
 ### Hours and spare time
@@ -31,6 +32,7 @@
 - The shop gives a due time and how long each step takes. A cloth's latest start is the last moment at which its next step may begin that meets both of these. It's never before the earliest time there is.
   - All its remaining steps, and then the spare time, can be over when it's due.
   - At least the spare time, counted in open time, lies between it and the latest start that the cloth would have with no spare time.
+- The latest start of a cloth with no deadline is the no-deadline time itself, whatever its steps, the hours and the spare time. So such cloths come after all others. Light ones still give way to heavy ones.
 - Every step begins while the shop is open, and there may be gaps between steps.
 - Waxing uses only open time. Spare time counts as one last waxing, even when it's zero.
 - Drying runs on while the shop is closed.

@@ -79,7 +79,7 @@ Each name below begins with `batik_Workshop_`, and out/batik.h has the details.
 - Set a step's `is_overnight` if it's a dip or a boil that can be left overnight. It then only has to begin while the shop is open, whatever its length and the hours. On waxing or drying, the mark changes nothing. It has to be 0 or 1, which isn't checked, so initialize the whole step.
 - An unmarked dip or boil is an overnight job only while it's longer than the week's longest spell. So opening for longer can make its cloth late: once Saturday is open for 10 hours, an unmarked 9-hour dip waits for Saturday.
 - Weights are grams of dry cloth. Times are microseconds, from any starting point. A time beyond ±2⁵⁹, a duration beyond ±2⁶⁰ or an action or refusal of no known kind aborts the process, as does running out of memory, unless the call is inside `batik_TRY`. Even then, don't use that workshop again.
-- While a cloth with `batik_no_deadline` is waiting, `changes_at` can be thousands of years away, so cap it before you turn it into a timer's units.
+- A cloth with `batik_no_deadline` has that as its latest start too. While it's waiting, `changes_at` can be thousands of years away, so cap it before you turn it into a timer's units.
 - Free lists with `batik_drop_WorkLists`, and a cloth's progress with `batik_drop_Progress`. Nothing else may use a workshop while a report is being made to it.
 - Nothing is saved. To survive a restart, log the accepted reports and make them again.
 - Planning takes about 1 ms for 1,000 cloths. Its time grows with the number of ready cloths times the number of baths that they need, so 10,000 that each need a bath take about 0.1 s.
@@ -96,11 +96,12 @@ These hold for any series of calls, with any number of cloths and dyes. A withdr
 - **A bath only gets back what it lost.** When a cloth that's listed as being in a bath is withdrawn as kept out, the bath that it was immersed in gains exactly its weight, and goes stale when it would have. No other withdrawal changes a bath, and none changes a bath that was mixed after the cloth went in.
 - **A withdrawn cloth is never listed again,** so it counts toward no batch and calls for no bath. It keeps its number, its steps and how many were finished, and every later report about it is refused because it's withdrawn. Withdrawing it changes no other cloth. Any unfinished cloth can be withdrawn, and a finished one is refused for that reason.
 - **The hours are the ones that were given.** The shop is open in the week's spells, every seven days forward and back, except for those that open during a holiday. Hours and spare time stay in force until they're replaced.
-- **A latest start is the last moment that will do.** From then, the remaining steps and the spare time can be over when the cloth is due, by the rules in NOTES.md, whether the spare time comes first or last. That's so of no later moment. If no moment will do, it's the earliest there is. With no hours, it's when the cloth is due, less its remaining steps and the spare time.
-- **Spare time covers a delay.** Until the spare time has passed since a cloth's latest start, counted in open time, its remaining steps can still be over when it's due. That leaves out a latest start that's the earliest time there is.
-- **A cloth at its latest starting time stops waiting.** If it's ready for a dip at that moment, it's listed for a bath, and the shop is open (unless the moment is the earliest time there is). After that, it's listed for a bath or is waiting for opening. That it's then finished on time is only tested.
+- **A latest start is the last moment that will do,** for a cloth with a deadline. From then, the remaining steps and the spare time can be over when the cloth is due, by the rules in NOTES.md, whether the spare time comes first or last. That's so of no later moment. If no moment will do, it's the earliest there is. With no hours, it's when the cloth is due, less its remaining steps and the spare time.
+- **Spare time covers a delay.** Until the spare time has passed since a cloth's latest start, counted in open time, its remaining steps can still be over when it's due. That leaves out a cloth with no deadline, and a latest start that's the earliest time there is.
+- **Cloths with no deadline come last, in the order they were added,** on every list and in every batch. Their latest start is the no-deadline time. A light one may still give way to a heavy one, as below.
+- **A cloth at its latest starting time stops waiting.** If it's ready for a dip at that moment, it's listed for a bath, and the shop is open, unless the moment is the earliest time there is or the no-deadline time. At those two, and after any latest start, it's listed for a bath or is waiting for opening. That it's then finished on time is only tested.
 - **A cloth is listed for a bath only if its dip, begun at once, would end less than 15 minutes after closing.** An overnight dip, which is one that's marked or is longer than any spell, only has to begin by then. A cloth that's ready for a dip is waiting for opening exactly when it fails this test. This is a rule for the lists alone, since `immerse` accepts a cloth at any hour.
-- **A shop that sleeps until `changes_at` misses the latest start of no cloth that's waiting for a bath.** It also wakes when a bath that has cloths listed for it goes stale, and when a cloth joins or leaves those waiting for opening. `changes_at` is always in the future. It gives no warning of other latest starts, such as that of a cloth that's waiting for sun or for the dyer.
+- **A shop that sleeps until `changes_at` misses the latest start of no cloth that has a deadline and is waiting for a bath.** It also wakes when a bath that has cloths listed for it goes stale, and when a cloth joins or leaves those waiting for opening. `changes_at` is always in the future. It gives no warning of other latest starts, such as that of a cloth that's waiting for sun or for the dyer.
 - **Baths are called for when they're justified, and only then.** A fresh bath is used until no ready cloth fits. Each new one needs enough ready cloth, or a cloth that can't wait, and the cloths that are left waiting are too few for another.
 - **No bath is called for a little cloth that could wait.** Each new batch weighs at least `worth_mixing`, or has a cloth that can't wait, or uses more than half of the bath's strength. So it can still be lighter than `worth_mixing`.
 - **A fresh bath isn't left scant for nothing.** If a cloth that it has the strength for is left out, then what it has taken and what's listed for it come to at least `worth_mixing` or more than half of its strength, or a cloth that's listed for it can't wait.

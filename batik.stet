@@ -4,7 +4,7 @@
 // A panic would abort the shop's program.
 must not panic
 
-import ./cloth { Cloth, Need, Step, is_workable }
+import ./cloth { Cloth, Need, Step, is_workable, no_deadline }
 import ./hours { Holiday, earliest }
 import ./jobs { by_urgency, job_for }
 import ./lists { WorkLists, is_first_change }
@@ -87,10 +87,6 @@ pub type Workshop {
 
 // How far a cloth has come. Its first `done` steps are finished.
 pub data Progress { steps: List<Step>, done: Int, need: Need }
-
-// The `due` for a cloth that can wait as long as it has to. It's the latest Moment that there is,
-// and a larger number, such as INT64_MAX, would stop the call.
-export const no_deadline: Moment = Moment.epoch() + (1 << 59) * 1us
 
 export fn Workshop.new() -> Workshop {
   claim result.cloths.is_empty() and result.vats.is_empty() and not result.is_raining
@@ -341,10 +337,12 @@ export fn Workshop.work_lists(self, now: Moment) -> WorkLists {
 
   // On every list and for every bath, a cloth with no deadline comes after those that have one, and
   // after those that were added before it.
-  claim every number, cloth in @cloths {
-    every at, other in @cloths {
-      if cloth.due == no_deadline and (other.due != no_deadline or at < number) {
-        job_for(at, other, @schedule).is_ahead_of(job_for(number, cloth, @schedule))
+  claim every need: Need {
+    every job in result.under(need) {
+      every at, other in @cloths {
+        if @cloths[job.cloth].due == no_deadline and (other.due != no_deadline or at < job.cloth) {
+          job_for(at, other, @schedule).is_ahead_of(job)
+        }
       }
     }
   }
@@ -379,9 +377,12 @@ export fn Workshop.work_lists(self, now: Moment) -> WorkLists {
   }
 
   // No cloth that's ready for a dip is made late by waiting for company. When its latest start
-  // comes, the shop is open for its dip, unless that's so long ago that there's no such Moment.
+  // comes, the shop is open for its dip, unless it has no deadline, or that's so long ago that
+  // there's no such Moment.
   claim every number, cloth in @cloths {
-    if cloth.need() is :dip(dye) and @schedule.latest_start(cloth) == now and now > earliest {
+    if cloth.need() is :dip(dye)
+        and @schedule.latest_start(cloth) == now
+        and earliest < now < no_deadline {
       result.dips[dye].has_a_bath_for(job_for(number, cloth, @schedule))
     }
   }
@@ -397,7 +398,8 @@ export fn Workshop.work_lists(self, now: Moment) -> WorkLists {
   // A shop that sleeps until `changes_at` misses no cloth's latest start, and doesn't spin.
   claim every number, cloth in @cloths {
     if cloth.need() is :dip(dye)
-        and (now < @schedule.latest_start(cloth) or not @schedule.holds_back(cloth, now))
+        and (now < @schedule.latest_start(cloth) < no_deadline
+          or not @schedule.holds_back(cloth, now))
         and not result.dips[dye].has_a_bath_for(job_for(number, cloth, @schedule)) {
       result.changes_at is some(change) and change <= @schedule.latest_start(cloth)
     }

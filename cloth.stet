@@ -17,6 +17,10 @@ pub data Step {
 // finished, and one that's `withdrawn` never will be.
 pub type Need = wax | dip(Int) | soak | dry | judgment | boil | nothing | withdrawn
 
+// The `due` for a cloth that can wait as long as it has to. It's the latest Moment that there is,
+// and a larger number, such as INT64_MAX, would stop the call.
+export const no_deadline: Moment = Moment.epoch() + (1 << 59) * 1us
+
 pub type Cloth {
   pub readonly grams: u32,
   pub readonly due: Moment,

@@ -9,7 +9,8 @@ pub data Job {
   step: Int,
   need: Need,
   grams: u32,
-  // When the step has to begin, for the cloth to be finished with the spare time in hand.
+  // When the step has to begin, for the cloth to be finished with the spare time in hand. It's
+  // `no_deadline` for a cloth that has none.
   latest_start: Moment,
 }
 

@@ -2,7 +2,7 @@
 
 part proofs/schedule
 
-import ./cloth { Cloth, Step }
+import ./cloth { Cloth, Step, no_deadline }
 import ./hours { Holiday, Hours, earliest }
 import ./refusal { Refusal }
 import ./week { Span, Spell, Week, are_a_week }
@@ -44,23 +44,32 @@ pub fn Schedule.set_spare_time(edit self, spare_time: Duration) fails Refusal {
 // Returns the last moment at which a cloth's next step can begin, for the cloth to be on time
 // whether the spare time is used up before its steps or after them.
 pub fn Schedule.latest_start(self, cloth: Cloth) -> Moment {
+  spec has_deadline = cloth.due != no_deadline
   spec needed = micros_for(cloth.steps[cloth.done..]) + @spare_time.micros()
 
-  claim if @hours is none {
+  claim if has_deadline { result <= cloth.due } else { result == no_deadline }
+  claim if has_deadline and @hours is none {
     result.micros() == max(cloth.due.micros() - needed, earliest.micros())
   }
 
-  claim @is_latest_start(result, cloth.steps[cloth.done..], cloth.due)
+  claim if has_deadline {
+    @is_latest_start(result, cloth.steps[cloth.done..], cloth.due)
+  }
 
   // A crew that's behind by less than the spare time can still finish the cloth when it's due.
-  claim result == earliest or every late: Moment {
-    if @open_time(result, late) < @spare_time.micros() {
-      @can_be_on_time(cloth.steps[cloth.done..], late, cloth.due)
+  claim if has_deadline and result != earliest {
+    every late: Moment {
+      if @open_time(result, late) < @spare_time.micros() {
+        @can_be_on_time(cloth.steps[cloth.done..], late, cloth.due)
+      }
     }
   }
 
   // A cloth that waits for company until then doesn't find the shop closed.
-  claim result == earliest or not @holds_back(cloth, result)
+  claim if has_deadline and result != earliest { not @holds_back(cloth, result) }
+
+  // These all tie, so that none is more urgent than an older one for having more to do.
+  if cloth.due == no_deadline { return no_deadline }
 
   steps = cloth.steps[cloth.done..]
   spare_after = @plan_back(steps, @spare_time, cloth.due)
@@ -89,7 +98,7 @@ pub fn Schedule.latest_start(self, cloth: Cloth) -> Moment {
 // Returns the last moment at which some steps can begin, to be over with `spare` left at `due`.
 fn Schedule.plan_back(self, steps: [Step], spare: Duration, due: Moment) -> Moment {
   proved require spare >= 0s and every step in steps { step.takes >= 0s }
-  claim @is_last_chance(result, steps, spare, due)
+  claim result <= due and @is_last_chance(result, steps, spare, due)
   claim if @hours is none {
     result.micros() == max(due.micros() - micros_for(steps) - spare.micros(), earliest.micros())
   }

@@ -2,7 +2,7 @@
 // a time, and finds a latest start by trying. It calls none of the library's code.
 
 import random
-import ../cloth { Step }
+import ../cloth { Step, no_deadline }
 import ../hours { Holiday }
 import ../samples { a_week, at }
 import ../week { Spell }
@@ -72,6 +72,7 @@ pub fn Calendar.end_of_all(self, steps: [Step], ready: Moment) -> Moment {
 }
 
 pub fn Calendar.latest_start(self, steps: [Step], due: Moment) -> Moment {
+  if due == no_deadline { return no_deadline }
   with_spare = last_moment(due, ready => @end_of_all(steps, ready) <= due)
   next = steps.first() else return with_spare
   hurried = Calendar { ..self, spare_time: 0s }
@@ -97,7 +98,7 @@ fn last_moment(limit: Moment, is_in_time: fn(Moment) -> Bool) -> Moment {
 pub fn Calendar.may_dip(self, dip: Step, now: Moment) -> Bool {
   if @spells.is_empty() { return true }
   ends = if @is_overnight(dip) { now } else { now + dip.takes }
-  var number = @first_number_in_week_of(now + a_week)
+  var number = @first_number_in_week_of(now) + @spells.size - 1
   loop {
     if @spell(number) is some((opens, closes)) and opens <= now { return ends - closes < 15m }
     number -= 1

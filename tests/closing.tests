@@ -1,7 +1,7 @@
 // The lists near closing, in a shop that's open from 08:00 to 16:00, Monday to Saturday.
 
-import ../batik { Workshop, no_deadline }
-import ../cloth { Step }
+import ../batik { Workshop }
+import ../cloth { Step, no_deadline }
 import ../jobs { Job }
 import ../samples {
   a_week, at, boil, dry, eight_to_four, fri, indigo_dye, longer_saturday, sat, soga, soga_dye, sun,
@@ -60,10 +60,10 @@ test "a cloth stops waiting for company while there's spare time before closing"
 test "a cloth that's waiting for opening counts toward no batch" {
   var shop = shop_open()
   for takes in [20m, 2h] { _ = shop.add_cloth([dip(takes)], 400, no_deadline) }
-  expect outline(shop, sat + 14h) == ("|1 0||", sat + 14h + 15m)
+  expect outline(shop, sat + 14h) == ("|0 1||", sat + 14h + 15m)
   expect outline(shop, sat + 14h + 15m) == ("||0|1", sat + 15h + 55m)
-  expect outline(shop, sat + 15h + 55m) == ("|||1 0", a_week + 8h)
-  expect outline(shop, a_week + 8h).0 == "|1 0||"
+  expect outline(shop, sat + 15h + 55m) == ("|||0 1", a_week + 8h)
+  expect outline(shop, a_week + 8h).0 == "|0 1||"
 }
 
 test "an overnight dip may go in until 15 minutes after closing" {

@@ -3,8 +3,8 @@
 
 import random
 import ./calendar { Calendar, random_hours }
-import ../batik { Workshop, no_deadline }
-import ../cloth { Action, Step }
+import ../batik { Workshop }
+import ../cloth { Action, Step, no_deadline }
 import ../samples { a_week, at, indigo_dye }
 
 fn shop_with(calendar: Calendar) -> Workshop {

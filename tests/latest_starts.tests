@@ -1,7 +1,7 @@
 // Latest starts in a shop that has hours, which are 08:00 to 16:00 from Monday to Saturday.
 
-import ../batik { Workshop, no_deadline }
-import ../cloth { Action, Step }
+import ../batik { Workshop }
+import ../cloth { Action, Step, no_deadline }
 import ../hours { Holiday, earliest }
 import ../samples {
   a_week, at, eight_to_four, fri, indigo_dye, longer_saturday, sat, sun, thu, tue, wed, with_lunch,
@@ -161,7 +161,11 @@ test "new hours replace the old ones, holidays and all" {
 test "the longest steps and holidays are planned at once" {
   ages = no_deadline - at(0h)
   action = each(Action.wax, :dip(0), :dry, :boil)
-  expect start_for([step(action, ages * 2)], ages) == -ages
-  expect start_for([step(action, 1h)], ages, [Holiday { begins: at(sun), ends: no_deadline }])
-    == sat + 15h
+  endless = Holiday { begins: at(sun), ends: no_deadline }
+  expect start_for([step(action, ages * 2)], ages - 1us) == -ages
+  expect start_for([step(action, 1h)], ages - 1us, [endless]) == sat + 15h
+
+  // With no deadline, neither makes any difference.
+  expect start_for([step(action, ages * 2)], ages) == ages
+  expect start_for([step(action, 1h)], ages, [endless]) == ages
 }

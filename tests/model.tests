@@ -5,7 +5,7 @@ import random
 import ./calendar { Calendar, random_hours }
 import ../batik { Progress, Workshop }
 import ../batching { Dips }
-import ../cloth { Action, Need, Step }
+import ../cloth { Action, Need, Step, no_deadline }
 import ../jobs { Job }
 import ../lists { WorkLists }
 import ../refusal { Refusal }
@@ -277,7 +277,7 @@ fn random_piece(edit rng: random.Rng, model: Model, now: Moment) -> Piece {
     to_do.push(Step { action: actions[rng.below(actions.size)], takes, is_overnight })
   }
 
-  due = now + 15m * rng.below(100)
+  due = if rng.below(5) == 0 { no_deadline } else { now + 15m * rng.below(100) }
   latest_start = model.calendar.latest_start(to_do, due)
   Piece { grams: u32(100 + 100 * rng.below(8)), due, to_do, latest_start }
 }
@@ -375,7 +375,8 @@ test "it agrees on who gives way in a bath that's partly used" (seed: u64) {
     var shop = Workshop.new(), model = Model { dyes: [random_dye(edit rng)] }
     _ = shop.add_dye(model.dyes[0])
     for _ in 0..2 + rng.below(6) {
-      (grams, due) = (u32(50 + 50 * rng.below(16)), at(15m * rng.below(8)))
+      grams = u32(50 + 50 * rng.below(16))
+      due = if rng.below(5) == 0 { no_deadline } else { at(15m * rng.below(8)) }
       to_do = [Step { action: :dip(0), takes: 0s }]
       _ = shop.add_cloth(to_do, grams, due)
       model.pieces.push(Piece { grams, due, to_do, latest_start: due })

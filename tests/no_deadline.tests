@@ -1,7 +1,7 @@
 // Cloths that have no deadline.
 
-import ../batik { Workshop, no_deadline }
-import ../cloth { Step }
+import ../batik { Workshop }
+import ../cloth { Step, no_deadline }
 import ../jobs { Job }
 import ../samples { at, dry, eight_to_four, fri, indigo_dye }
 

@@ -2,8 +2,8 @@
 
 import random
 import ./calendar { Calendar, random_hours }
-import ../batik { Workshop, no_deadline }
-import ../cloth { Action, Step }
+import ../batik { Workshop }
+import ../cloth { Action, Step, no_deadline }
 import ../jobs { Job }
 import ../samples { at, eight_to_four, indigo, indigo_dye, soga_dye }
 import ../vat { Dye }

@@ -1,7 +1,7 @@
 // Withdrawing a cloth that's spoiled or canceled.
 
-import ../batik { Progress, Workshop, no_deadline }
-import ../cloth { Step }
+import ../batik { Progress, Workshop }
+import ../cloth { Step, no_deadline }
 import ../jobs { Job }
 import ../lists { WorkLists }
 import ../samples { a_week, at, boil, eight_to_four, indigo_dye, soga, soga_dye, sun, wax }
