@@ -1,7 +1,7 @@
 # Notes
 
 ## Open questions about the spec
-- **What if a cloth is withdrawn as kept out of the dye, and a new bath has been mixed since its immersion was reported?** The ticket adds its weight back to "that dye's bath". But the new bath lost nothing to that cloth, and would then take more than its strength allows, against rule 3. So the cloth is withdrawn, and no bath changes.
+There are none.
 
 ## Rules that must always hold
 1. A cloth's steps are done in its recipe's order. None is skipped or counted twice, and further dips are the only thing that's ever added.
