@@ -83,7 +83,7 @@ Each name below begins with `batik_Workshop_`, and out/batik.h has the details.
 - Free lists with `batik_drop_WorkLists`, and a cloth's progress with `batik_drop_Progress`. Nothing else may use a workshop while a report is being made to it.
 - Nothing is saved. To survive a restart, log the accepted reports and make them again.
 - Planning takes about 1 ms for 1,000 cloths. Its time grows with the number of ready cloths times the number of baths that they need, so 10,000 that each need a bath take about 0.1 s.
-- With hours it takes about 5 ms for 1,000 cloths of 30 steps, however far off they're due and however long a step or a holiday is. But a dip or a boil passes one by one over spells that are too short for it, and over separate holidays that cancel the others. If 1,000 holidays in a row each cancel the week's only long enough spell, it takes 60 ms.
+- With hours it takes about 5 ms for 1,000 cloths of 30 steps, however far off they're due and however long a step or a holiday is. But a dip or a boil passes one by one over spells that are too short for it, and over separate holidays that cancel the others. If 1,000 holidays in a row each cancel the week's only long enough spell, it takes 60 ms. Spare time can double these times, since each cloth is then planned with it and without.
 
 [NOTES.md](NOTES.md) has the rules for hours, and the decisions that were made where the spec is silent.
 

@@ -52,6 +52,18 @@ int main(int argc, char **argv) {
   batik_JobListList baths = lists.dips.data[0].new_baths;
   assert(baths.size == 1 && baths.data[0].size == (size_t)count);
   for (int64_t i = 0; i < count; i++) assert(baths.data[0].data[i].latest_start == 0);
+  batik_drop_WorkLists(&lists);
+
+  // With spare time, each cloth is planned twice. A spell of it moves the dip to the spell before.
+  answer = batik_Workshop_set_spare_time(&shop, period / 2);
+  assert(answer.kind == batik_NothingOrRefusal_ok);
+  start = clock();
+  lists = batik_Workshop_work_lists(&shop, 0);
+  printf("With spare time, it took %.1f ms.\n", 1000.0 * (clock() - start) / CLOCKS_PER_SEC);
+
+  baths = lists.dips.data[0].new_baths;
+  assert(baths.size == 1 && baths.data[0].size == (size_t)count);
+  for (int64_t i = 0; i < count; i++) assert(baths.data[0].data[i].latest_start == -period);
 
   batik_drop_WorkLists(&lists);
   batik_drop_Workshop(&shop);
