@@ -7,6 +7,7 @@ import ../samples {
   a_week, at, boil, dry, eight_to_four, fri, indigo_dye, longer_saturday, sat, soga, soga_dye, sun,
   tue, wax, wed, with_lunch,
 }
+import ../vat { Bath }
 import ../week { Spell }
 
 fn dip(takes: Duration) -> Step { Step { action: :dip(0), takes } }
@@ -105,6 +106,43 @@ test "a cloth that's waiting for opening stays out of a fresh bath, which goes s
   expect outline(shop, 15h) == ("0|||", 15h + 55m)
   expect outline(shop, 16h) == ("|||0", tue + 8h)
   expect outline(shop, tue + 8h).0 == "||0|"
+}
+
+// Cloth 0 is a light scarf, and cloth 1 a heavy kain that's less urgent and has a longer dip.
+fn shop_with_scarf_and_kain() -> Workshop {
+  var shop = shop_open()
+  _ = shop.add_cloth([dip(20m)], 100, at(wed + 16h))
+  _ = shop.add_cloth([dip(2h)], 950, at(fri + 16h))
+  shop.mix_bath(0, at(14h))
+  shop
+}
+
+test "a light cloth that gave way gets the bath once the heavy one is waiting for opening" {
+  shop = shop_with_scarf_and_kain()
+  expect outline(shop, 14h + 14m) == ("1||0|", 14h + 15m)
+  expect outline(shop, 14h + 15m) == ("0|||1", 15h + 55m)
+}
+
+test "it also gets the bath if the heavy one is withdrawn as kept out" {
+  var shop = shop_with_scarf_and_kain()
+  shop.immerse(1, at(14h + 5m))
+  expect shop.fresh_bath(0, at(14h + 5m))?.strength_left == 50
+  expect outline(shop, 14h + 5m).0 == "||0|"
+
+  shop.withdraw(1, was_kept_out: true)
+  expect shop.fresh_bath(0, at(14h + 6m)) == Bath { strength_left: 1000, stale_at: at(18h) }
+  expect outline(shop, 14h + 6m) == ("0|||", 15h + 55m)
+}
+
+test "a bath that's mixed too late for its dips has no cloth listed, but still accepts one" {
+  var shop = shop_open()
+  for _ in 0..2 { _ = shop.add_cloth([dip(2h)], 400, no_deadline) }
+  expect outline(shop, 14h + 14m).0 == "|0 1||"
+
+  shop.mix_bath(0, at(14h + 16m))
+  expect outline(shop, 14h + 16m) == ("|||0 1", tue + 8h)
+  shop.immerse(0, at(14h + 16m))
+  expect outline(shop, tue + 8h).0 == "||1|"
 }
 
 test "all dyes share the list, with the most urgent cloth first" {

@@ -100,6 +100,41 @@ test "the spare time is still left at the end, where that takes an earlier start
   expect start_for(recipe, wed + 8h + 30m, spare_time: 2h) == tue + 12h + 40m
 }
 
+test "spare time that's longer than a day's hours reaches back over nights and holidays" {
+  recipe = [step(:dip(0), 20m), step(:dry, 12h)]
+  tuesday = Holiday { begins: at(tue), ends: at(wed) }
+  expect start_for(recipe, thu + 10h, spare_time: 10h) == tue + 13h + 40m
+  expect start_for(recipe, thu + 10h, [tuesday], spare_time: 10h) == 13h + 40m
+}
+
+test "spare time is kept before a marked dip, and before the further dips that repeat it" {
+  var shop = Workshop.new()
+  _ = shop.add_dye(indigo_dye)
+  shop.set_hours(at(0h), eight_to_four, [])
+  shop.set_spare_time(2h)
+  _ = shop.add_cloth([marked(:dip(0), 9h)], 700, at(fri + 16h))
+  expect latest_start(shop) == at(thu + 14h)
+
+  shop.mix_bath(0, at(8h))
+  shop.immerse(0, at(8h))
+  shop.finish_step(0, 0)
+  shop.add_dips(0, 2)
+  expect latest_start(shop) == at(wed + 14h)
+}
+
+test "a cloth that only needs the dyer has a latest start, which doesn't change the lists" {
+  var shop = shop_with([step(:dip(0), 20m)], at(sun + 12h))
+  shop.set_hours(at(0h), eight_to_four, [])
+  shop.mix_bath(0, at(8h))
+  shop.immerse(0, at(8h))
+  shop.finish_step(0, 0)
+  expect latest_start(shop) == at(sat + 16h)
+  expect shop.work_lists(at(9h)).changes_at is none
+
+  shop.set_spare_time(2h)
+  expect latest_start(shop) == at(sat + 14h)
+}
+
 test "even with no spare time, the last step has to be over while the shop is open" {
   expect start_for([step(:dip(0), 20m)], sun + 12h) == sat + 15h + 40m
   expect start_for([step(:dry, 2h)], sun + 12h) == sat + 14h
