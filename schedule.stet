@@ -98,7 +98,7 @@ pub fn Schedule.latest_start(self, cloth: Cloth) -> Moment {
 // Returns the last moment at which some steps can begin, to be over with `spare` left at `due`.
 fn Schedule.plan_back(self, steps: [Step], spare: Duration, due: Moment) -> Moment {
   proved require spare >= 0s and every step in steps { step.takes >= 0s }
-  claim result <= due and @is_last_chance(result, steps, spare, due)
+  claim result <= due and @is_last_with_spare(result, steps, spare, due)
   claim if @hours is none {
     result.micros() == max(due.micros() - micros_for(steps) - spare.micros(), earliest.micros())
   }
@@ -106,7 +106,7 @@ fn Schedule.plan_back(self, steps: [Step], spare: Duration, due: Moment) -> Mome
   var start = @latest_begin(Step { action: :wax, takes: spare }, due)
   for at, step in reverse steps {
     // A later start for the steps that follow never forces an earlier one for this step.
-    invariant @is_last_chance(start, steps[at..], spare, due)
+    invariant @is_last_with_spare(start, steps[at..], spare, due)
 
     start = @latest_begin(step, start)
   }
@@ -212,7 +212,7 @@ fn Schedule.next_change_for(self, dips: [Step], now: Moment) -> Moment? {
 // How many microseconds the shop has to stay open for a dip or a boil. One that's marked, or is too
 // long for any spell, is an overnight job, and only has to be begun.
 fn attended(step: Step, hours: Hours) -> Int {
-  claim result == if is_overnight(step, hours) { 0 } else { step.takes.micros() }
+  claim result == if is_overnight_job(step, hours) { 0 } else { step.takes.micros() }
   claim result <= hours.week.longest < 168h.micros()
 
   if step.is_overnight or step.takes.micros() > hours.week.longest {
@@ -260,7 +260,7 @@ spec fn Schedule.keeps_spare_time(self, steps: [Step], begin: Moment, due: Momen
 
 // Whether `start` is the last moment from which the steps can be finished with `spare` left, or
 // else the earliest Moment.
-spec fn Schedule.is_last_chance(
+spec fn Schedule.is_last_with_spare(
   self,
   start: Moment,
   steps: [Step],
@@ -306,7 +306,7 @@ spec fn Schedule.fits(self, step: Step, begin: Moment, end: Moment) -> Bool {
   match step.action {
     :wax => hours.has_time_for(step.takes, begin, end)
     :dry => runs_on
-    :dip(_) | :boil if is_overnight(step, hours) => runs_on
+    :dip(_) | :boil if is_overnight_job(step, hours) => runs_on
     :dip(_) | :boil => has_run and hours.stays_open(begin.micros(), step.takes.micros())
   }
 }
@@ -316,13 +316,15 @@ spec fn Schedule.fits(self, step: Step, begin: Moment, end: Moment) -> Bool {
 pub spec fn Schedule.is_out_in_time(self, dip: Step, now: Moment) -> Bool {
   opaque
   hours = @hours else return true
-  ends = now.micros() + if is_overnight(dip, hours) { 0 } else { dip.takes.micros() }
+  ends = now.micros() + if is_overnight_job(dip, hours) { 0 } else { dip.takes.micros() }
   any span: Span {
     hours.has(span) and span.opens <= now.micros() and ends < span.closes + 15m.micros()
   }
 }
 
-spec fn is_overnight(step: Step, hours: Hours) -> Bool {
+// Whether a dip or a boil may run on after closing. The recipe's mark, `is_overnight`, is one of
+// the two reasons why it might.
+spec fn is_overnight_job(step: Step, hours: Hours) -> Bool {
   step.is_overnight or every spell in hours.week.spells { step.takes > spell.closes - spell.opens }
 }
 

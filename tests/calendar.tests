@@ -40,14 +40,14 @@ fn Calendar.next_open(self, ready: Moment, length: Duration) -> (Moment, Moment)
   }
 }
 
-fn Calendar.is_overnight(self, step: Step) -> Bool {
+fn Calendar.is_overnight_job(self, step: Step) -> Bool {
   step.is_overnight or @spells.all(spell => step.takes > spell.closes - spell.opens)
 }
 
 // Returns the first moment from `ready` on at which a step may begin.
 fn Calendar.begin_of(self, step: Step, ready: Moment) -> Moment {
   if @spells.is_empty() { return ready }
-  is_in_one_spell = step.action is :dip(_) | :boil and not @is_overnight(step)
+  is_in_one_spell = step.action is :dip(_) | :boil and not @is_overnight_job(step)
   @next_open(ready, if is_in_one_spell { step.takes } else { 0s }).0
 }
 
@@ -97,7 +97,7 @@ fn last_moment(limit: Moment, is_in_time: fn(Moment) -> Bool) -> Moment {
 
 pub fn Calendar.may_dip(self, dip: Step, now: Moment) -> Bool {
   if @spells.is_empty() { return true }
-  ends = if @is_overnight(dip) { now } else { now + dip.takes }
+  ends = if @is_overnight_job(dip) { now } else { now + dip.takes }
   var number = @first_number_in_week_of(now) + @spells.size - 1
   loop {
     if @spell(number) is some((opens, closes)) and opens <= now { return ends - closes < 15m }
