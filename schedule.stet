@@ -72,27 +72,26 @@ pub fn Schedule.latest_start(self, cloth: Cloth) -> Moment {
   if cloth.due == no_deadline { return no_deadline }
 
   steps = cloth.steps[cloth.done..]
+
+  // The first condition is that there's room for the steps, and then the spare time.
   spare_after = @plan_back(steps, @spare_time, cloth.due)
   proof @spare_time_can_come_first(steps, spare_after, cloth.due)
-  hours = @hours else return spare_after
-  next = steps.first() else return spare_after
-  if @spare_time == 0s { return spare_after }
+  if not @order_matters(steps) { return spare_after }
 
-  // A step that runs on overnight can leave spare time at the end, and yet none before closing.
+  // The second is that there's room for the spare time, and then the steps.
   last_chance = @plan_back(steps, 0s, cloth.due)
-  spare_before = hours.count_back(@spare_time, last_chance)
-  length = if next.action is :dip(_) | :boil { attended(next, hours) } else { 0 }
-  start = hours.last_open_for(length, min(spare_before, spare_after))
-  prove if start != earliest { @keeps_spare_time(steps, start, cloth.due) } by {
-    @can_begin_sooner(steps, start, spare_after, @spare_time, cloth.due)
-    hours.open_time_adds_up(start.micros(), spare_before.micros(), last_chance.micros())
-  }
+  spare_before = @count_back(@spare_time, last_chance)
 
-  prove every begin: Moment {
-    if @keeps_spare_time(steps, begin, cloth.due) { begin <= start }
-  }
-
+  start = @last_begin_by(steps[0], min(spare_after, spare_before))
+  proof @meets_both_conditions(start, steps, cloth.due, spare_after, last_chance)
   start
+}
+
+// Whether it can matter that the spare time comes before the steps, and not after them. It does
+// when a drying runs on overnight, which leaves time at the end but none before closing. With no
+// hours, no spare time or no steps it can't, so the cloth needn't be planned twice.
+fn Schedule.order_matters(self, steps: [Step]) -> Bool {
+  @hours is not none and @spare_time > 0s and not steps.is_empty()
 }
 
 // Returns the last moment at which some steps can begin, to be over with `spare` left at `due`.
@@ -103,7 +102,7 @@ fn Schedule.plan_back(self, steps: [Step], spare: Duration, due: Moment) -> Mome
     result.micros() == max(due.micros() - micros_for(steps) - spare.micros(), earliest.micros())
   }
 
-  var start = @latest_begin(Step { action: :wax, takes: spare }, due)
+  var start = @count_back(spare, due)
   for at, step in reverse steps {
     // A later start for the steps that follow never forces an earlier one for this step.
     invariant @is_last_with_spare(start, steps[at..], spare, due)
@@ -124,20 +123,44 @@ fn Schedule.latest_begin(self, step: Step, end: Moment) -> Moment {
     }
   }
 
-  hours = @hours else return end - step.takes
+  // In a shop that never closes, the kind of step makes no difference.
+  if @hours is none { return end - step.takes }
+
+  match step.action {
+    :wax => @count_back(step.takes, end)
+    :dip(_) | :dry | :boil => @last_begin_by(step, end - step.takes)
+  }
+}
+
+// Returns the last moment, at or before `limit`, at which the hours let a step begin.
+fn Schedule.last_begin_by(self, step: Step, limit: Moment) -> Moment {
+  proved require step.takes >= 0s
+
+  hours = @hours else return limit
+  hours.last_open_for(unbroken_micros(step, hours), limit)
+}
+
+// Returns the last open moment that has `open_time` between it and `end`. Waxing and spare time are
+// both counted in this way, since neither goes on while the shop is closed.
+fn Schedule.count_back(self, open_time: Duration, end: Moment) -> Moment {
+  proved require open_time >= 0s
+  claim result <= end and (result == earliest or @has_time_for(open_time, result, end))
+  claim every begin: Moment {
+    every sooner: Moment {
+      if sooner <= end and @has_time_for(open_time, begin, sooner) { begin <= result }
+    }
+  }
+
+  hours = @hours else return end - open_time
   prove every begin: Moment {
     every sooner: Moment {
-      if sooner <= end and hours.has_time_for(step.takes, begin, sooner) {
-        hours.has_time_for(step.takes, begin, end)
+      if sooner <= end and hours.has_time_for(open_time, begin, sooner) {
+        hours.has_time_for(open_time, begin, end)
       }
     }
   }
 
-  match step.action {
-    :wax => hours.count_back(step.takes, end)
-    :dry => hours.last_open_for(0, end - step.takes)
-    :dip(_) | :boil => hours.last_open_for(attended(step, hours), end - step.takes)
-  }
+  hours.count_back(open_time, end)
 }
 
 // Whether a cloth is ready for a dip, but has to wait for the shop to open.
@@ -167,15 +190,16 @@ pub fn Schedule.next_change(self, cloths: [Cloth], now: Moment) -> Moment? {
 
 // Whether a dip may be listed at `now`.
 fn Schedule.allows_dip(self, dip: Step, now: Moment) -> Bool {
+  proved require dip.action is :dip(_)
   claim result == @is_out_in_time(dip, now)
 
   hours = @hours else return true
-  now.micros() + attended(dip, hours) < hours.last_spell(now).closes + lifting_micros
+  now.micros() + unbroken_micros(dip, hours) < hours.last_spell(now).closes + lifting_micros
 }
 
 // Returns the next moment at which `allows_dip` changes its answer for any of these dips.
 fn Schedule.next_change_for(self, dips: [Step], now: Moment) -> Moment? {
-  proved require every dip in dips { dip.takes >= 0s }
+  proved require every dip in dips { dip.action is :dip(_) and dip.takes >= 0s }
   claim if result is some(first) {
     first > now and any dip in dips { @is_out_in_time(dip, first) != @is_out_in_time(dip, now) }
   }
@@ -190,7 +214,7 @@ fn Schedule.next_change_for(self, dips: [Step], now: Moment) -> Moment? {
 
   hours = try @hours
   time_left = hours.last_spell(now).closes + lifting_micros - now.micros()
-  lengths = dips.map(dip => attended(dip, hours))
+  lengths = dips.map(dip => unbroken_micros(dip, hours))
 
   // The longest dip that's allowed is the first to stop being so, and the shortest of the others is
   // the first to fit in a spell.
@@ -209,16 +233,23 @@ fn Schedule.next_change_for(self, dips: [Step], now: Moment) -> Moment? {
   changes.min()
 }
 
-// How many microseconds the shop has to stay open for a dip or a boil. One that's marked, or is too
-// long for any spell, is an overnight job, and only has to be begun.
-fn attended(step: Step, hours: Hours) -> Int {
-  claim result == if is_overnight_job(step, hours) { 0 } else { step.takes.micros() }
+// How many microseconds the shop has to stay open, without a break, once a step has begun.
+fn unbroken_micros(step: Step, hours: Hours) -> Int {
+  claim result
+    == if step.action is :wax | :dry or is_overnight_job(step, hours) {
+      0
+    } else {
+      step.takes.micros()
+    }
+
   claim result <= hours.week.longest < 168h.micros()
 
-  if step.is_overnight or step.takes.micros() > hours.week.longest {
-    0
-  } else {
-    step.takes.micros()
+  match step.action {
+    // Waxing stops at closing and goes on at the next opening, and drying runs on by itself.
+    :wax | :dry => 0
+    // An overnight job, which is marked or is too long for any spell, only has to be begun.
+    :dip(_) | :boil if step.is_overnight or step.takes.micros() > hours.week.longest => 0
+    :dip(_) | :boil => step.takes.micros()
   }
 }
 
@@ -253,8 +284,7 @@ pub spec fn Schedule.is_latest_start(self, start: Moment, steps: [Step], due: Mo
 // time and then the steps.
 spec fn Schedule.keeps_spare_time(self, steps: [Step], begin: Moment, due: Moment) -> Bool {
   @can_finish(steps, begin, @spare_time, due) and any later: Moment {
-    @fits(Step { action: :wax, takes: @spare_time }, begin, later)
-      and @can_finish(steps, later, 0s, due)
+    @has_time_for(@spare_time, begin, later) and @can_finish(steps, later, 0s, due)
   }
 }
 
@@ -286,7 +316,7 @@ spec fn Schedule.can_finish(
   spare: Duration,
   due: Moment,
 ) -> Bool {
-  first = steps.first() else return @fits(Step { action: :wax, takes: spare }, begin, due)
+  first = steps.first() else return @has_time_for(spare, begin, due)
   any next: Moment {
     @fits(first, begin, next) and @can_finish(steps[1..], next, spare, due)
   }
@@ -296,6 +326,12 @@ spec fn Schedule.can_finish(
 spec fn Schedule.open_time(self, from: Moment, until: Moment) -> Int {
   hours = @hours else return max(until.micros() - from.micros(), 0)
   hours.open_time(from.micros(), until.micros())
+}
+
+// Whether the shop is open at `begin`, and then for at least `open_time` before `end`.
+spec fn Schedule.has_time_for(self, open_time: Duration, begin: Moment, end: Moment) -> Bool {
+  hours = @hours else return end - begin >= open_time
+  hours.has_time_for(open_time, begin, end)
 }
 
 // Whether a step may begin at `begin`, and is then over by `end`.

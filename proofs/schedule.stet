@@ -2,10 +2,37 @@
 
 part of schedule
 
-// In these cases, room for the spare time after the steps is also room for it before them.
+// The last moment that the next step may begin, of those that meet both conditions, is the latest
+// start.
+proof fn Schedule.meets_both_conditions(
+  self,
+  start: Moment,
+  steps: [Step],
+  due: Moment,
+  spare_after: Moment,
+  last_chance: Moment,
+) {
+  require @order_matters(steps) and every step in steps { step.takes >= 0s }
+  require @is_last_with_spare(spare_after, steps, @spare_time, due)
+  require @is_last_with_spare(last_chance, steps, 0s, due)
+  require start == @last_begin_by(steps[0], min(spare_after, @count_back(@spare_time, last_chance)))
+  claim if start != earliest { @keeps_spare_time(steps, start, due) } by {
+    hours = @hours else never
+    spare_before = @count_back(@spare_time, last_chance)
+    @can_begin_sooner(steps, start, spare_after, @spare_time, due)
+    hours.open_time_adds_up(start.micros(), spare_before.micros(), last_chance.micros())
+  }
+
+  claim every begin: Moment {
+    if @keeps_spare_time(steps, begin, due) { begin <= start }
+  }
+}
+
+// Where the order doesn't matter, room for the spare time after the steps is also room for it
+// before them.
 proof fn Schedule.spare_time_can_come_first(self, steps: [Step], begin: Moment, due: Moment) {
   require every step in steps { step.takes >= 0s }
-  claim if @hours is none or @spare_time == 0s or steps.is_empty() {
+  claim if not @order_matters(steps) {
     @keeps_spare_time(steps, begin, due) == @can_finish(steps, begin, @spare_time, due)
   }
 
@@ -51,9 +78,6 @@ proof fn Schedule.can_begin_sooner(
   require begin <= later and @can_finish(steps, later, spare, due)
   require @hours is some(hours)
     and steps.first() is some(first)
-    and hours.stays_open(
-      begin.micros(),
-      if first.action is :dip(_) | :boil { attended(first, hours) } else { 0 },
-    )
+    and hours.stays_open(begin.micros(), unbroken_micros(first, hours))
   claim @can_finish(steps, begin, spare, due)
 }

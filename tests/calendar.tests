@@ -64,7 +64,8 @@ pub fn Calendar.end_of(self, step: Step, ready: Moment) -> Moment {
   }
 }
 
-// Returns when some steps, and then the spare time, are over at the soonest.
+// Returns when some steps, and then the spare time, are over at the soonest. Spare time passes only
+// while the shop is open, so it's timed like a waxing.
 pub fn Calendar.end_of_all(self, steps: [Step], ready: Moment) -> Moment {
   var now = ready
   for step in steps { now = @end_of(step, now) }
