@@ -1,5 +1,8 @@
 import ./jobs { Job }
-import ./samples { at, boil, dry, indigo, indigo_dye, next_week, soga, soga_dye, thu, wax, wed }
+import ./samples {
+  at, boil, dip, dry, indigo, indigo_dye, marked, next_week, soga, soga_dye, thu, wax, wed,
+}
+import ./tests/shops { batches, indigo_shop, numbers }
 
 test "each cloth has its own number and its own progress" {
   var shop = Workshop.new()
@@ -12,8 +15,7 @@ test "each cloth has its own number and its own progress" {
 }
 
 test "a cloth's progress says that it's soaking from when it goes in until it comes out" {
-  var shop = Workshop.new()
-  _ = shop.add_dye(indigo_dye)
+  var shop = indigo_shop()
   _ = shop.add_cloth([indigo, dry], 300, next_week)
   shop.mix_bath(0, at(0h))
   shop.immerse(0, at(0h))
@@ -57,16 +59,14 @@ test "each dye has a bath of its own" {
 }
 
 test "a cloth that could never be dipped isn't taken on" {
-  var shop = Workshop.new()
-  _ = shop.add_dye(indigo_dye)
+  var shop = indigo_shop()
   expect shop.add_cloth([indigo, soga], 300, next_week) fails :unknown_dye
   expect shop.add_cloth([wax, indigo], 1001, next_week) fails :too_heavy
   expect shop.add_cloth([wax, indigo], 1000, next_week) == 0
 }
 
 test "a step may take no time, so its latest start is when the cloth is due" {
-  var shop = Workshop.new()
-  _ = shop.add_dye(indigo_dye)
+  var shop = indigo_shop()
   step = Step { ..each(wax, indigo, dry, boil), takes: 0s }
   expect shop.add_cloth([step], 1, at(9h)) == 0
   expect shop.schedule.latest_start(shop.cloths[0]) == at(9h)
@@ -93,8 +93,7 @@ test "mixing a bath doesn't end the rain" {
 }
 
 test "a cloth uses up strength as it goes in, and again for each further dip" {
-  var shop = Workshop.new()
-  _ = shop.add_dye(indigo_dye)
+  var shop = indigo_shop()
   for grams in [u32(400), 700] { _ = shop.add_cloth([indigo], grams, next_week) }
   expect shop.immerse(0, at(0h)) fails :no_fresh_bath
 
@@ -110,20 +109,18 @@ test "a cloth uses up strength as it goes in, and again for each further dip" {
 }
 
 test "progress shows the overnight mark, and further dips repeat it" {
-  var shop = Workshop.new()
-  _ = shop.add_dye(indigo_dye)
-  marked = Step { action: :dip(0), takes: 2h, is_overnight: true }
-  _ = shop.add_cloth([marked], 700, no_deadline)
+  var shop = indigo_shop()
+  soak = marked(dip(2h))
+  _ = shop.add_cloth([soak], 700, no_deadline)
   shop.mix_bath(0, at(8h))
   shop.immerse(0, at(8h))
   shop.finish_step(0, 0)
   shop.add_dips(0, 1)
-  expect shop.progress(0) == Progress { steps: [marked, marked], done: 1, need: :dip(0) }
+  expect shop.progress(0) == Progress { steps: [soak, soak], done: 1, need: :dip(0) }
 }
 
 test "a dip that began in a fresh bath can be finished after the bath is replaced" {
-  var shop = Workshop.new()
-  _ = shop.add_dye(indigo_dye)
+  var shop = indigo_shop()
   _ = shop.add_cloth([indigo], 400, next_week)
   shop.mix_bath(0, at(0h))
   shop.immerse(0, at(4h - 1s))
@@ -131,8 +128,6 @@ test "a dip that began in a fresh bath can be finished after the bath is replace
   shop.finish_step(0, 0)
   expect shop.fresh_bath(0, at(4h))?.strength_left == 1000
 }
-
-fn numbers(jobs: [Job]) -> List<Int> { jobs.map(job => job.cloth) }
 
 test "a cloth is listed under its next step until it's finished" {
   var shop = Workshop.new()
@@ -182,17 +177,16 @@ test "cloths share a bath only with those that need the same dye now" {
   for first in [indigo, soga, wax, indigo] { _ = shop.add_cloth([first, soga], 300, next_week) }
 
   dips = shop.work_lists(at(0h)).dips
-  expect dips[0].new_baths.map(batch => numbers(batch)) == [[0, 3]]
+  expect batches(dips[0]) == [[0, 3]]
   expect dips[1].new_baths.is_empty() and numbers(dips[1].waiting) == [1]
 }
 
 test "a scarf that can wait gets no bath of its own because a heavy kain is ready" {
-  var shop = Workshop.new()
-  _ = shop.add_dye(indigo_dye)
+  var shop = indigo_shop()
   scarf = shop.add_cloth([indigo], 100, next_week)
   kain = shop.add_cloth([indigo], 950, next_week)
   planned = shop.work_lists(at(0h)).dips[0]
-  expect planned.new_baths.map(batch => numbers(batch)) == [[kain]]
+  expect batches(planned) == [[kain]]
   expect numbers(planned.waiting) == [scarf]
 
   // Nor does it take the kain's bath once that's mixed.
@@ -202,8 +196,7 @@ test "a scarf that can wait gets no bath of its own because a heavy kain is read
 }
 
 test "the lists say when a waiting cloth will stop waiting" {
-  var shop = Workshop.new()
-  _ = shop.add_dye(indigo_dye)
+  var shop = indigo_shop()
   _ = shop.add_cloth([indigo, dry], 100, at(10h))
   latest_start = at(8h + 45m)
   expect shop.work_lists(latest_start - 1us).changes_at == latest_start
@@ -213,23 +206,21 @@ test "the lists say when a waiting cloth will stop waiting" {
 }
 
 test "the lists say when a cloth that gave way takes its place back, even if it isn't waiting" {
-  var shop = Workshop.new()
-  _ = shop.add_dye(indigo_dye)
+  var shop = indigo_shop()
   _ = shop.add_cloth([indigo], 200, at(2h + 15m))
   for grams in [u32(200), 900, 700] { _ = shop.add_cloth([indigo], grams, next_week) }
 
   lists = shop.work_lists(at(0h))
-  expect lists.dips[0].new_baths.map(batch => numbers(batch)) == [[2], [0, 3]]
+  expect batches(lists.dips[0]) == [[2], [0, 3]]
   expect lists.changes_at == at(2h)
   expect numbers(shop.work_lists(at(2h)).dips[0].new_baths[0]) == [0, 1]
 }
 
 // A bath has 700 g left. Cloth 1 weighs 800 g and is late, cloth 2 weighs 150 g, and cloth 3 650 g.
 fn shop_with_a_late_heavy_cloth(light_due: Duration) -> Workshop {
-  var shop = Workshop.new()
-  _ = shop.add_dye(indigo_dye)
+  var shop = indigo_shop()
   for (grams, due) in [(300, 9h), (800, 9h), (150, light_due), (650, thu + 16h)] {
-    _ = shop.add_cloth([Step { ..indigo, takes: 1h }], u32(grams), at(due))
+    _ = shop.add_cloth([dip(1h)], u32(grams), at(due))
   }
 
   shop.mix_bath(0, at(8h))
@@ -241,19 +232,18 @@ test "a late cloth that's too heavy for the fresh bath doesn't cost an extra one
   (light_due, change) = each((wed + 16h, 12h), (10h, 9h))
   lists = shop_with_a_late_heavy_cloth(light_due).work_lists(at(8h + 30m))
   expect numbers(lists.dips[0].into_fresh_bath) == [3]
-  expect lists.dips[0].new_baths.map(batch => numbers(batch)) == [[1, 2]]
+  expect batches(lists.dips[0]) == [[1, 2]]
   expect lists.changes_at == at(change)
 }
 
 test "the light cloth still takes the fresh bath back at its own latest start" {
   dips = shop_with_a_late_heavy_cloth(light_due: 10h).work_lists(at(9h)).dips[0]
   expect numbers(dips.into_fresh_bath) == [2]
-  expect dips.new_baths.map(batch => numbers(batch)) == [[1], [3]]
+  expect batches(dips) == [[1], [3]]
 }
 
 test "the lists say when a bath goes stale, if any cloth is listed for it" {
-  var shop = Workshop.new()
-  _ = shop.add_dye(indigo_dye)
+  var shop = indigo_shop()
   shop.mix_bath(0, at(0h))
   expect shop.work_lists(at(1h)).changes_at is none
   _ = shop.add_cloth([indigo], 100, next_week)

@@ -1,4 +1,4 @@
-import ./samples { boil, dry, indigo, next_week, soga, wax }
+import ./samples { boil, dry, indigo, marked, next_week, soga, wax }
 
 // Meets the cloth's next need, with a dyer who approves of everything.
 fn Cloth.advance(edit self) {
@@ -47,9 +47,8 @@ test "dips in one dye make one shade, however long each of them takes" {
 }
 
 test "the overnight mark has no bearing on which dips make one shade" {
-  marked = Step { ..indigo, is_overnight: true }
-  expect needs_of([indigo, marked]) == [:dip(0), :dip(0), :judgment]
-  expect needs_of([marked, dry, indigo]) == [:dip(0), :dry, :dip(0), :judgment]
+  expect needs_of([indigo, marked(indigo)]) == [:dip(0), :dip(0), :judgment]
+  expect needs_of([marked(indigo), dry, indigo]) == [:dip(0), :dry, :dip(0), :judgment]
 }
 
 test "dips in two dyes make two shades, even if they take the same time" {

@@ -10,6 +10,13 @@ pub const boil = Step { action: :boil, takes: 30m }
 pub const indigo = Step { action: :dip(0), takes: 15m }
 pub const soga = Step { action: :dip(1), takes: 20m }
 
+// Returns a dip in dye 0, which is indigo.
+pub fn dip(takes: Duration) -> Step { Step { action: :dip(0), takes } }
+
+pub fn drying(takes: Duration) -> Step { Step { ..dry, takes } }
+
+pub fn marked(step: Step) -> Step { Step { ..step, is_overnight: true } }
+
 pub const indigo_dye = Dye { strength: 1000, worth_mixing: 600, stays_fresh: 4h }
 pub const soga_dye = Dye { strength: 800, worth_mixing: 500, stays_fresh: 6h }
 

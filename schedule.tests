@@ -1,5 +1,5 @@
 import ./samples {
-  a_week, at, boil, dry, eight_to_four, indigo, next_week, sat, tue, wax, wed, with_lunch,
+  a_week, at, boil, dip, dry, eight_to_four, indigo, next_week, sat, tue, wax, wed, with_lunch,
 }
 
 test "the latest start leaves time for the steps that remain, including further dips" {
@@ -19,8 +19,6 @@ test "a recipe that's longer than the calendar is late, and doesn't wrap around"
   cloth = Cloth.new(List.filled(20, endless), 300, next_week)
   expect Schedule.new().latest_start(cloth) < Moment.epoch()
 }
-
-fn dip(takes: Duration) -> Step { Step { action: :dip(0), takes } }
 
 fn open_in(spells: [Spell], holidays: [Holiday] = []) -> Schedule {
   var schedule = Schedule.new()

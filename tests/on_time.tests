@@ -154,13 +154,3 @@ test "300 cloths are on time from 8 to 16, though they have days in which to wai
 
   expect_on_time(orders, Calendar { spells: eight_to_four }, stretch: 75m)
 }
-
-test "a cloth with no deadline waits for company however long that takes" {
-  var shop = Workshop.new()
-  _ = shop.add_dye(indigo_dye)
-  _ = shop.add_cloth([indigo], 300, no_deadline)
-  in_a_century = at(24h * 365 * 100)
-  expect shop.work_lists(in_a_century).dips[0].waiting.size == 1
-  _ = shop.add_cloth([indigo], 300, no_deadline)
-  expect shop.work_lists(in_a_century).dips[0].waiting.is_empty()
-}

@@ -1,61 +1,57 @@
 // Withdrawing a cloth that's spoiled or canceled.
 
+import ./shops { batches, indigo_shop, numbers, open_shop }
 import ../batik { Progress, Workshop }
 import ../cloth { Step, no_deadline }
 import ../jobs { Job }
 import ../lists { WorkLists }
-import ../samples { a_week, at, boil, eight_to_four, indigo_dye, soga, soga_dye, sun, wax }
+import ../samples {
+  a_week, at, boil, dry, eight_to_four, indigo, indigo_dye, soga, soga_dye, sun, wax,
+}
 import ../vat { Bath }
 
-const dip = Step { action: :dip(0), takes: 20m }
-const dry = Step { action: :dry, takes: 90m }
-
 // Returns a shop with a cloth of each weight, to be dipped and then dried.
-fn shop_with(weights: [u32], due: Moment = no_deadline) -> Workshop {
-  var shop = Workshop.new()
-  _ = shop.add_dye(indigo_dye)
-  for grams in weights { _ = shop.add_cloth([dip, dry], grams, due) }
+fn shop_with_weights(weights: [u32], due: Moment = no_deadline) -> Workshop {
+  var shop = indigo_shop()
+  for grams in weights { _ = shop.add_cloth([indigo, dry], grams, due) }
   shop
 }
 
 // Cloth 0 has taken 700 g of a bath, so cloth 1, of 500 g, is waiting.
 fn shop_with_one_immersed() -> Workshop {
-  var shop = shop_with([700, 500])
+  var shop = shop_with_weights([700, 500])
   shop.mix_bath(0, at(8h))
   shop.immerse(0, at(8h + 10m))
   shop
 }
 
-fn numbers(jobs: [Job]) -> List<Int> { jobs.map(job => job.cloth) }
-
 // Every list is empty, and there's no time at which they change.
-fn empty_lists() -> WorkLists { shop_with([]).work_lists(at(0h)) }
+fn empty_lists() -> WorkLists { indigo_shop().work_lists(at(0h)) }
 
 test "a withdrawn cloth counts toward no batch, and its number isn't used again" {
-  var shop = shop_with([400, 300])
-  expect shop.work_lists(at(9h)).dips[0].new_baths.map(batch => numbers(batch)) == [[0, 1]]
+  var shop = shop_with_weights([400, 300])
+  expect batches(shop.work_lists(at(9h)).dips[0]) == [[0, 1]]
   other = shop.progress(1)
 
   shop.withdraw(0, was_kept_out: false)
   dips = shop.work_lists(at(9h)).dips[0]
   expect numbers(dips.waiting) == [1] and dips.new_baths.is_empty()
   expect shop.progress(1) == other
-  expect shop.add_cloth([dip, dry], 300, no_deadline) == 2
+  expect shop.add_cloth([indigo, dry], 300, no_deadline) == 2
 }
 
 test "a withdrawn cloth calls for no bath at its latest start" {
-  var shop = shop_with([300], due: at(12h))
+  var shop = shop_with_weights([300], due: at(12h))
   lists = shop.work_lists(at(9h))
-  expect numbers(lists.dips[0].waiting) == [0] and lists.changes_at == at(10h + 10m)
+  expect numbers(lists.dips[0].waiting) == [0] and lists.changes_at == at(10h + 45m)
 
   shop.withdraw(0, was_kept_out: false)
   expect shop.work_lists(at(each(9h, 11h))) == empty_lists()
 }
 
 test "a cloth that's withdrawn from any list stays off, when the rain ends or the shop opens" {
-  var shop = shop_with([])
-  shop.set_hours(at(0h), eight_to_four, [])
-  for step in [wax, dry, dry, boil, boil, dip] { _ = shop.add_cloth([step], 700, at(a_week)) }
+  var shop = open_shop()
+  for step in [wax, dry, dry, boil, boil, indigo] { _ = shop.add_cloth([step], 700, at(a_week)) }
   shop.approve_shade(4)
 
   sunny = shop.work_lists(at(sun))
@@ -97,7 +93,7 @@ test "a cloth that only needs its last judgment can be withdrawn, and is then ne
   shop.withdraw(0, was_kept_out: false)
   expect shop.approve_shade(0) fails :already_withdrawn
   expect shop.add_dips(0, 1) fails :already_withdrawn
-  expect shop.progress(0) == Progress { steps: [dip, dry], done: 2, need: :withdrawn }
+  expect shop.progress(0) == Progress { steps: [indigo, dry], done: 2, need: :withdrawn }
 }
 
 test "a finished cloth can't be withdrawn, unless further dips reopen it" {
@@ -108,7 +104,8 @@ test "a finished cloth can't be withdrawn, unless further dips reopen it" {
 
   shop.add_dips(0, 1)
   shop.withdraw(0, was_kept_out: false)
-  expect shop.progress(0) == Progress { steps: [dip, dry, dip, dry], done: 2, need: :withdrawn }
+  expect shop.progress(0)
+    == Progress { steps: [indigo, dry, indigo, dry], done: 2, need: :withdrawn }
 }
 
 test "a cloth that was kept out of the dye gives its place in the bath to another" {
@@ -134,7 +131,7 @@ test "a cloth that isn't listed as being in a bath gives nothing back, even as k
   shop.finish_step(0, 0)
   for cloth in 0..2 { shop.withdraw(cloth, was_kept_out: true) }
   expect shop.fresh_bath(0, at(8h + 31m))?.strength_left == 300
-  expect shop.progress(0) == Progress { steps: [dip, dry], done: 1, need: :withdrawn }
+  expect shop.progress(0) == Progress { steps: [indigo, dry], done: 1, need: :withdrawn }
 }
 
 test "a new bath gains nothing from a cloth that was kept out of the one before it" {
@@ -149,8 +146,8 @@ test "a new bath gains nothing from a cloth that was kept out of the one before 
 }
 
 test "only the dip that's under way is given back" {
-  var shop = shop_with([])
-  _ = shop.add_cloth([dip, dip], 400, no_deadline)
+  var shop = indigo_shop()
+  _ = shop.add_cloth([indigo, indigo], 400, no_deadline)
   shop.mix_bath(0, at(8h))
   shop.immerse(0, at(8h))
   shop.finish_step(0, 0)
@@ -160,9 +157,9 @@ test "only the dip that's under way is given back" {
 }
 
 test "only the dye that the cloth is in gets its weight back" {
-  var shop = shop_with([])
+  var shop = indigo_shop()
   _ = shop.add_dye(soga_dye)
-  _ = shop.add_cloth([dip, soga], 400, no_deadline)
+  _ = shop.add_cloth([indigo, soga], 400, no_deadline)
   for dye in 0..2 { shop.mix_bath(dye, at(8h)) }
   shop.immerse(0, at(8h))
   shop.finish_step(0, 0)
