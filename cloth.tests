@@ -1,4 +1,4 @@
-import ./samples { boil, dry, indigo, marked, next_week, soga, wax }
+import ./samples { boil, dip, dry, indigo, marked, next_week, soga, wax }
 
 // Meets the cloth's next need, with a dyer who approves of everything.
 fn Cloth.advance(edit self) {
@@ -41,7 +41,7 @@ test "a shade is judged once, after all of its dips" {
 }
 
 test "dips in one dye make one shade, however long each of them takes" {
-  longer = Step { ..indigo, takes: indigo.takes * 2 }
+  longer = dip(indigo.takes * 2)
   expect needs_of([indigo, longer]) == [:dip(0), :dip(0), :judgment]
   expect needs_of([longer, dry, indigo]) == [:dip(0), :dry, :dip(0), :judgment]
 }

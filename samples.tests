@@ -13,7 +13,11 @@ pub const soga = Step { action: :dip(1), takes: 20m }
 // Returns a dip in dye 0, which is indigo.
 pub fn dip(takes: Duration) -> Step { Step { action: :dip(0), takes } }
 
+pub fn waxing(takes: Duration) -> Step { Step { ..wax, takes } }
+
 pub fn drying(takes: Duration) -> Step { Step { ..dry, takes } }
+
+pub fn boiling(takes: Duration) -> Step { Step { ..boil, takes } }
 
 pub fn marked(step: Step) -> Step { Step { ..step, is_overnight: true } }
 

@@ -2,14 +2,12 @@
 
 import ./shops { batches, numbers, open_shop }
 import ../batik { Workshop }
-import ../cloth { Step, no_deadline }
-import ../jobs { Job }
+import ../cloth { no_deadline }
 import ../samples {
-  a_week, at, boil, dip, dry, drying, eight_to_four, fri, indigo_dye, longer_saturday, marked, sat,
-  soga, soga_dye, sun, tue, wax, wed, with_lunch,
+  a_week, at, boil, dip, dry, drying, fri, longer_saturday, marked, sat, soga, soga_dye, sun, tue,
+  wax, wed, with_lunch,
 }
 import ../vat { Bath }
-import ../week { Spell }
 
 // Writes the cloths' numbers as "fresh bath | new baths | waiting | waiting for opening", and says
 // when the lists next change.

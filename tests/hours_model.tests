@@ -3,13 +3,13 @@
 
 import random
 import ./calendar { Calendar, random_hours }
+import ./shops { indigo_shop, listed_start }
 import ../batik { Workshop }
 import ../cloth { Action, Step, no_deadline }
-import ../samples { a_week, at, indigo_dye }
+import ../samples { a_week, at, marked, waxing }
 
-fn shop_with(calendar: Calendar) -> Workshop {
-  var shop = Workshop.new()
-  _ = shop.add_dye(indigo_dye)
+fn shop_keeping(calendar: Calendar) -> Workshop {
+  var shop = indigo_shop()
   shop.set_hours(calendar.week_begins, calendar.spells, calendar.holidays)
   shop.set_spare_time(calendar.spare_time)
   shop
@@ -33,14 +33,11 @@ fn random_order(edit rng: random.Rng) -> (List<Step>, Moment) {
 }
 
 // Returns the latest start that the library lists.
-fn listed_start(calendar: Calendar, recipe: [Step], due: Moment) -> Moment {
-  var shop = shop_with(calendar)
+fn start_under(calendar: Calendar, recipe: [Step], due: Moment) -> Moment {
+  var shop = shop_keeping(calendar)
   _ = shop.add_cloth(recipe, 1000, due)
-  lists = shop.work_lists(due)
-  ready = lists.dips[0].new_baths.join([]) + lists.waiting_for_opening
-  jobs = lists.wax + lists.dry + lists.judge + ready
-  expect jobs.size == 1
-  jobs[0].latest_start
+  expect shop.work_lists(due).dips[0].waiting.is_empty()
+  listed_start(shop, now: due)
 }
 
 test "a latest start is the last moment from which the slow calendar is in time" (seed: u64) {
@@ -48,7 +45,7 @@ test "a latest start is the last moment from which the slow calendar is in time"
   calendar.spare_time = random_time(edit rng, 10h) * rng.below(2)
   for _ in 0..20 {
     (recipe, due) = random_order(edit rng)
-    expect listed_start(calendar, recipe, due) == calendar.latest_start(recipe, due)
+    expect start_under(calendar, recipe, due) == calendar.latest_start(recipe, due)
   }
 }
 
@@ -58,8 +55,8 @@ test "a crew that's behind by less than the spare time is still on time" (seed: 
   for _ in 0..20 {
     spare_time = 1us + random_time(edit rng, 10h)
     (recipe, due) = random_order(edit rng)
-    start = listed_start(Calendar { ..hours, spare_time }, recipe, due)
-    used_up = hours.end_of(Step { action: :wax, takes: spare_time }, start)
+    start = start_under(Calendar { ..hours, spare_time }, recipe, due)
+    used_up = hours.end_of(waxing(spare_time), start)
     expect hours.end_of_all(recipe, used_up - 1us) <= due
   }
 }
@@ -83,11 +80,11 @@ test "opening for longer never costs time to a cloth whose steps are marked" (se
   longer = lengthened(edit rng, shorter)
   for _ in 0..20 {
     (steps, due) = random_order(edit rng)
-    recipe = steps.map(step => Step { ..step, is_overnight: true })
-    start = listed_start(shorter, recipe, due)
-    expect listed_start(longer, recipe, due) >= start
+    recipe = steps.map(marked)
+    start = start_under(shorter, recipe, due)
+    expect start_under(longer, recipe, due) >= start
 
-    var shop = shop_with(longer)
+    var shop = shop_keeping(longer)
     _ = shop.add_cloth(recipe, 1000, due)
     expect shop.work_lists(start).waiting_for_opening.is_empty()
   }
@@ -96,7 +93,7 @@ test "opening for longer never costs time to a cloth whose steps are marked" (se
 test "the lists change exactly when a cloth joins or leaves those waiting for opening" (seed: u64) {
   var rng = random.new(seed)
   calendar = random_hours(edit rng)
-  var shop = shop_with(calendar), dips = List<Step>()
+  var shop = shop_keeping(calendar), dips = List<Step>()
   for _ in 0..=rng.below(3) {
     takes = 5m * rng.below([3, 30, 200][rng.below(3)])
     dips.push(Step { action: :dip(0), takes, is_overnight: rng.below(4) == 0 })

@@ -2,9 +2,8 @@
 
 import ./shops { batches, indigo_shop, numbers, open_shop }
 import ../batik { Workshop }
-import ../cloth { Step, no_deadline }
-import ../jobs { Job }
-import ../samples { at, dip, dry, drying, eight_to_four, fri, indigo, indigo_dye }
+import ../cloth { no_deadline }
+import ../samples { at, dip, dry, drying, fri, indigo }
 
 test "the cloth that came first gets the bath, after any that has a deadline" {
   var shop = open_shop()

@@ -3,9 +3,9 @@
 import random
 import ./calendar { Calendar, random_hours }
 import ../batik { Workshop }
-import ../cloth { Action, Step, no_deadline }
+import ../cloth { Action, Step }
 import ../jobs { Job }
-import ../samples { at, eight_to_four, indigo, indigo_dye, soga_dye }
+import ../samples { at, eight_to_four, indigo_dye, soga_dye }
 import ../vat { Dye }
 
 // The third dye is only mixed for a full bath, and barely lasts. The fourth is mixed for anything.

@@ -2,12 +2,9 @@
 
 import ./shops { batches, indigo_shop, numbers, open_shop }
 import ../batik { Progress, Workshop }
-import ../cloth { Step, no_deadline }
-import ../jobs { Job }
+import ../cloth { no_deadline }
 import ../lists { WorkLists }
-import ../samples {
-  a_week, at, boil, dry, eight_to_four, indigo, indigo_dye, soga, soga_dye, sun, wax,
-}
+import ../samples { a_week, at, boil, dry, indigo, soga, soga_dye, sun, wax }
 import ../vat { Bath }
 
 // Returns a shop with a cloth of each weight, to be dipped and then dried.
