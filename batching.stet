@@ -1,5 +1,7 @@
 // Gathers the cloths that are ready for one dye into baths.
 
+part proofs/batching
+
 import ./jobs { Job, are_by_urgency }
 import ./vat { Dye, Vat }
 
@@ -15,6 +17,14 @@ pub data Dips {
   // If a heavy cloth has been put ahead of more urgent ones, so as not to waste a bath, this is
   // when it loses that place. The lists' `changes_at` allows for it.
   reordered_until: Moment?,
+}
+
+// How the ready cloths are divided for one bath. Both lists have the most urgent cloth first.
+data Load {
+  batch: List<Job>,
+  left_out: List<Job>,
+  // If light cloths gave way to a heavy one, this is when the first of them can no longer wait.
+  reordered_until: Moment? = none,
 }
 
 pub fn gather(ready: [Job], vat: Vat, now: Moment) -> Dips {
@@ -34,7 +44,10 @@ pub fn gather(ready: [Job], vat: Vat, now: Moment) -> Dips {
   var waiting = copy ready, into_fresh_bath = List<Job>(), new_baths = List<List<Job>>()
   var reordered_until: Moment? = none
   if vat.fresh_bath(now) is some(bath) {
-    (into_fresh_bath, waiting, reordered_until) = load(waiting, bath.strength_left, vat.dye, now)
+    fresh = load(waiting, bath.strength_left, vat.dye, now)
+    into_fresh_bath = take fresh.batch
+    waiting = take fresh.left_out
+    reordered_until = fresh.reordered_until
   }
 
   spec beyond_fresh_bath = waiting
@@ -45,13 +58,13 @@ pub fn gather(ready: [Job], vat: Vat, now: Moment) -> Dips {
     invariant are_filled_fairly(new_baths, waiting, vat.dye, now)
     decreases waiting.size
 
-    (batch, left_out, until) = load(waiting, vat.dye.strength, vat.dye, now)
-    new_baths.push(batch)
-    waiting = left_out
+    next = load(waiting, vat.dye.strength, vat.dye, now)
+    new_baths.push(take next.batch)
+    waiting = take next.left_out
 
     // Each time is that of the most urgent light cloth that's left out. Each bath leaves out fewer
     // than the last, so the first of these times is the earliest.
-    reordered_until = reordered_until else until
+    reordered_until = reordered_until else next.reordered_until
   }
 
   Dips { into_fresh_bath, new_baths, waiting, reordered_until }
@@ -61,85 +74,90 @@ fn justifies_mixing(ready: [Job], dye: Dye, now: Moment) -> Bool {
   claim result == calls_for_a_bath(ready, dye, now)
 
   if ready.is_empty() { return false }
-  ready.any(job => job.latest_start <= now) or ready.sum(job => i128(job.grams)) >= dye.worth_mixing
+  ready.any(job => job.cannot_wait(now)) or ready.sum(job => i128(job.grams)) >= dye.worth_mixing
 }
 
-// Chooses the cloths for a bath that has `room` grams of strength left. Returns those, the ones
-// that were left out, and until when the choice holds if it isn't simply by urgency.
+// Chooses the cloths for a bath that has `room` grams of strength left.
 //
 // Going by urgency, a few light cloths could take the bath and shut out all the heavy ones. If that
 // would leave it scant, a heavy cloth goes first, as long as those that lose their place can wait.
-fn load(ready: [Job], room: u32, dye: Dye, now: Moment) -> (List<Job>, List<Job>, Moment?) {
+fn load(ready: [Job], room: u32, dye: Dye, now: Moment) -> Load {
   proved require are_by_urgency(ready) and room <= dye.strength
-  claim is_permutation(result.0 + result.1, ready)
-  claim are_by_urgency(result.0) and are_by_urgency(result.1)
-  claim weight(result.0) <= room
-  claim every job in result.1 { weight(result.0) + job.grams > room }
-  claim is_filled_fairly(result.0, result.1, room, dye, now)
-  claim is_well_used(result.0, result.1, room, dye, now)
-  claim if result.2 is some(until) { until > now }
+  claim is_permutation(result.batch + result.left_out, ready)
+  claim are_by_urgency(result.batch) and are_by_urgency(result.left_out)
+  claim weight(result.batch) <= room
+  claim every job in result.left_out { weight(result.batch) + job.grams > room }
+  claim is_filled_fairly(result.batch, result.left_out, room, dye, now)
+  claim is_well_used(result.batch, result.left_out, room, dye, now)
+  claim if result.reordered_until is some(until) { until > now }
 
   // Nobody gives way unless all the light cloths together would leave the bath scant.
-  claim (every job in result.1 { is_shut_out(job, result.0, room) })
+  claim (every job in result.left_out { is_shut_out(job, result.batch, room) })
     or is_too_little(dye.strength - room + light_weight(ready, dye), dye)
 
-  claim if room == dye.strength and result.1.size > 0 and every job in ready { job.grams <= room } {
-    is_worth_a_bath(result.0, dye, now)
+  claim if room == dye.strength
+      and result.left_out.size > 0
+      and every job in ready { job.grams <= room } {
+    is_worth_a_bath(result.batch, dye, now)
   }
 
-  (batch, left_out) = fill(ready, room)
+  in_order = fill(ready, room)
+  if not leaves_scant(in_order.batch, room, dye) { return in_order }
+  heavy = ready.find_where(job => dye.strength / 2 < job.grams <= room) else return in_order
+  proof scant_batch_has_every_light_cloth(ready, in_order, room, dye)
 
-  // What the bath has already taken counts too, so that asking again doesn't undo the choice.
-  used = dye.strength - room + batch.sum(job => i128(job.grams))
-  is_scant = used < dye.worth_mixing and 2 * used <= dye.strength
-  if is_scant and ready.find_where(job => dye.strength / 2 < job.grams <= room) is some(heavy) {
-    prove every job in batch { job.grams <= weight(batch) }
-    prove every job in ready { batch.has(job) or left_out.has(job) }
-    prove every job in ready { job.grams <= used or 2 * job.grams > dye.strength }
-    prove light_weight(left_out, dye) == 0
-    prove light_weight(batch, dye) <= weight(batch)
-    prove light_weight(ready, dye) == light_weight(batch + left_out, dye)
-    (fuller, passed_over) = fill(ready, room, reserved: heavy)
-
-    // A cloth that's too heavy for this bath loses nothing, since it's left out either way.
-    until = passed_over.first_where(job => job.grams <= room)?.latest_start
-    if until is not some(late_at) or now < late_at { return (fuller, passed_over, until) }
-
-    prove has_late(batch, now)
+  // A cloth that's too heavy for this bath loses nothing, since it's left out either way.
+  heavy_first = fill(ready, room, reserved: heavy)
+  first_to_give_way = heavy_first.left_out.first_where(job => job.grams <= room)
+  if first_to_give_way is some(job) and job.cannot_wait(now) {
+    // The bath stays scant, but it has a cloth that can't wait.
+    prove has_late(in_order.batch, now)
+    return in_order
   }
 
-  (batch, left_out, none)
+  reordered_until = first_to_give_way?.latest_start
+  Load { ..heavy_first, reordered_until }
 }
 
-// Takes each cloth that still fits, in order, and returns those and the ones that were left out.
-// A place is kept for the cloth at position `reserved`. A tighter packing could save some dye, but
-// only by passing over more of the urgent cloths.
-fn fill(ready: [Job], strength: u32, reserved: Int? = none) -> (List<Job>, List<Job>) {
+// Whether a bath would be at most half used, and with less than it's worth mixing for. What it has
+// already taken counts too, so that asking again doesn't undo a choice.
+fn leaves_scant(batch: [Job], room: u32, dye: Dye) -> Bool {
+  proved require weight(batch) <= room <= dye.strength
+  claim result == is_too_little(dye.strength - room + weight(batch), dye)
+
+  used = dye.strength - room + batch.sum(job => i128(job.grams))
+  used < dye.worth_mixing and 2 * used <= dye.strength
+}
+
+// Takes each cloth that still fits in `room`, in order. A place is kept for the cloth at position
+// `reserved`. A tighter packing could save some dye, but only by passing over more of the urgent
+// cloths.
+fn fill(ready: [Job], room: u32, reserved: Int? = none) -> Load {
   proved require are_by_urgency(ready)
-  proved require if reserved is some(at) { 0 <= at < ready.size and ready[at].grams <= strength }
-  claim is_permutation(result.0 + result.1, ready)
-  claim are_by_urgency(result.0) and are_by_urgency(result.1)
-  claim weight(result.0) <= strength
-  claim every job in result.1 { weight(result.0) + job.grams > strength }
-  claim if reserved is some(at) { result.0.has(ready[at]) }
-  claim if reserved is none and ready.first_where(job => job.grams <= strength) is some(first) {
-    result.0.has(first)
+  proved require if reserved is some(at) { 0 <= at < ready.size and ready[at].grams <= room }
+  claim is_permutation(result.batch + result.left_out, ready)
+  claim are_by_urgency(result.batch) and are_by_urgency(result.left_out)
+  claim weight(result.batch) <= room and result.reordered_until is none
+  claim every job in result.left_out { weight(result.batch) + job.grams > room }
+  claim if reserved is some(at) { result.batch.has(ready[at]) }
+  claim if reserved is none and ready.first_where(job => job.grams <= room) is some(first) {
+    result.batch.has(first)
   }
 
-  claim every job in result.1 {
-    is_shut_out(job, result.0, strength) or (reserved is some(at) and job.is_ahead_of(ready[at]))
+  claim every job in result.left_out {
+    is_shut_out(job, result.batch, room) or (reserved is some(at) and job.is_ahead_of(ready[at]))
   }
 
-  var batch = List<Job>(), left_out = List<Job>(), strength_left = strength
-  if reserved is some(at) { strength_left -= ready[at].grams }
+  var batch = List<Job>(), left_out = List<Job>(), room_left = room
+  if reserved is some(at) { room_left -= ready[at].grams }
   for at, job in ready {
     invariant is_permutation(batch + left_out, ready[..at])
     invariant are_by_urgency(batch) and are_by_urgency(left_out)
-    invariant weight(batch) + strength_left
-      == strength - if reserved is some(kept) and kept >= at { ready[kept].grams } else { 0 }
-    invariant every other in left_out { other.grams > strength_left }
+    invariant weight(batch) + room_left
+      == room - if reserved is some(kept) and kept >= at { ready[kept].grams } else { 0 }
+    invariant every other in left_out { other.grams > room_left }
     invariant if reserved is none {
-      if ready[..at].first_where(other => other.grams <= strength) is some(first) {
+      if ready[..at].first_where(other => other.grams <= room) is some(first) {
         batch.has(first)
       } else {
         batch.is_empty()
@@ -148,21 +166,20 @@ fn fill(ready: [Job], strength: u32, reserved: Int? = none) -> (List<Job>, List<
 
     invariant if reserved is some(kept) and kept < at { batch.has(ready[kept]) }
     invariant every other in left_out {
-      is_shut_out(other, batch, strength)
-        or (reserved is some(kept) and other.is_ahead_of(ready[kept]))
+      is_shut_out(other, batch, room) or (reserved is some(kept) and other.is_ahead_of(ready[kept]))
     }
 
     if reserved == at {
       batch.push(job)
-    } else if job.grams <= strength_left {
-      strength_left -= job.grams
+    } else if job.grams <= room_left {
+      room_left -= job.grams
       batch.push(job)
     } else {
       left_out.push(job)
     }
   }
 
-  (batch, left_out)
+  Load { batch, left_out }
 }
 
 // The rest of this file defines the terms that the claims use.

@@ -27,6 +27,8 @@ pub fn job_for(number: Int, cloth: Cloth, schedule: Schedule) -> Job {
   }
 }
 
+pub fn Job.cannot_wait(self, now: Moment) -> Bool { @latest_start <= now }
+
 // Returns a job for each unfinished cloth, with the most urgent first. Ties go to the cloth that
 // was added first.
 pub fn by_urgency(cloths: [Cloth], schedule: Schedule) -> List<Job> {
