@@ -214,11 +214,17 @@ pub spec fn Dips.is_sound(self, vat: Vat, now: Moment) -> Bool {
     and @passes_nobody_over(vat, now)
 }
 
+// The strength that a vat's bath has left, or none if it has no fresh one.
+spec fn fresh_room(vat: Vat, now: Moment) -> Int? {
+  if vat.bath is some(bath) and now < bath.stale_at { bath.strength_left } else { none }
+}
+
+spec fn Dips.left_out_of_fresh_bath(self) -> [Job] { joined(@new_baths) + @waiting }
+
 pub spec fn Dips.overloads_no_bath(self, vat: Vat, now: Moment) -> Bool {
-  fresh_bath_holds = if vat.bath is some(bath) and now < bath.stale_at {
-    weight(@into_fresh_bath) <= bath.strength_left
-  } else {
-    @into_fresh_bath.is_empty()
+  fresh_bath_holds = match fresh_room(vat, now) {
+    some(room) => weight(@into_fresh_bath) <= room
+    none => @into_fresh_bath.is_empty()
   }
 
   fresh_bath_holds and every batch in @new_baths { weight(batch) <= vat.dye.strength }
@@ -232,12 +238,8 @@ pub spec fn Dips.keeps_nobody_waiting(self, vat: Vat, now: Moment) -> Bool {
 // Only a cloth that the fresh bath has no strength for is left out of it. Each new bath has cloth
 // in it, and is called for by the cloth that the earlier baths don't take.
 pub spec fn Dips.wastes_no_dye(self, vat: Vat, now: Moment) -> Bool {
-  fresh_bath_is_full = if vat.bath is some(bath) and now < bath.stale_at {
-    every job in joined(@new_baths) + @waiting {
-      weight(@into_fresh_bath) + job.grams > bath.strength_left
-    }
-  } else {
-    true
+  fresh_bath_is_full = if fresh_room(vat, now) is some(room) {
+    every job in @left_out_of_fresh_bath() { weight(@into_fresh_bath) + job.grams > room }
   }
 
   fresh_bath_is_full and are_called_for(@new_baths, demand_of(@waiting, now), vat.dye, now)
@@ -256,11 +258,8 @@ spec fn is_worth_a_bath(batch: [Job], dye: Dye, now: Moment) -> Bool {
 // The fresh bath isn't left scant while a cloth that it has the strength for goes elsewhere, unless
 // it's taking a cloth that can't wait.
 pub spec fn Dips.uses_the_fresh_bath(self, vat: Vat, now: Moment) -> Bool {
-  if vat.bath is some(bath) and now < bath.stale_at {
-    is_well_used(@into_fresh_bath, joined(@new_baths) + @waiting, bath.strength_left, vat.dye, now)
-  } else {
-    true
-  }
+  room = fresh_room(vat, now) else return true
+  is_well_used(@into_fresh_bath, @left_out_of_fresh_bath(), room, vat.dye, now)
 }
 
 spec fn is_well_used(batch: [Job], left_out: [Job], room: Int, dye: Dye, now: Moment) -> Bool {
@@ -271,16 +270,8 @@ spec fn is_well_used(batch: [Job], left_out: [Job], room: Int, dye: Dye, now: Mo
 
 // No cloth loses its place in a bath to one that's less urgent, unless it gives way to a heavy one.
 pub spec fn Dips.passes_nobody_over(self, vat: Vat, now: Moment) -> Bool {
-  fresh_bath_is_fair = if vat.bath is some(bath) and now < bath.stale_at {
-    is_filled_fairly(
-      @into_fresh_bath,
-      joined(@new_baths) + @waiting,
-      bath.strength_left,
-      vat.dye,
-      now,
-    )
-  } else {
-    true
+  fresh_bath_is_fair = if fresh_room(vat, now) is some(room) {
+    is_filled_fairly(@into_fresh_bath, @left_out_of_fresh_bath(), room, vat.dye, now)
   }
 
   fresh_bath_is_fair and are_filled_fairly(@new_baths, @waiting, vat.dye, now)
