@@ -198,7 +198,7 @@ pub spec fn Dips.has_a_bath_for(self, job: Job) -> Bool {
 
 // Whether a waiting cloth reaches its latest start at `moment`, a bath that has cloths listed for
 // it goes stale then, or a heavy cloth loses its place.
-pub spec fn Dips.changes_at(self, vat: Vat, moment: Moment) -> Bool {
+pub spec fn Dips.has_change_at(self, vat: Vat, moment: Moment) -> Bool {
   (any job in @waiting { job.latest_start == moment })
     or (vat.bath is some(bath) and bath.stale_at == moment and @into_fresh_bath.size > 0)
     or @reordered_until == moment

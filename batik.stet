@@ -415,7 +415,12 @@ export fn Workshop.work_lists(self, now: Moment) -> WorkLists {
   }
 
   claim if result.changes_at is some(change) { change > now }
-  claim is_first_change(result.changes_at, result.dips, @vats, @schedule.next_change(@cloths, now))
+  claim is_first_change(
+    result.changes_at,
+    result.dips,
+    @vats,
+    @schedule.next_hold_change(@cloths, now),
+  )
 
   WorkLists.new(by_urgency(@cloths, @schedule), @cloths, @vats, @schedule, @is_raining, now)
 }

@@ -78,7 +78,12 @@ pub fn WorkLists.new(
   proved require are_by_urgency(jobs)
   claim result.dips.size == vats.size
   claim result.is_by_urgency()
-  claim is_first_change(result.changes_at, result.dips, vats, schedule.next_change(cloths, now))
+  claim is_first_change(
+    result.changes_at,
+    result.dips,
+    vats,
+    schedule.next_hold_change(cloths, now),
+  )
 
   claim every need: Need {
     need is :nothing | :withdrawn or is_permutation(result.under(need), needing(jobs, need))
@@ -127,11 +132,11 @@ pub fn WorkLists.new(
   // No dye's plan changes until after now.
   prove every dye, vat in vats {
     every moment: Moment {
-      if dips[dye].changes_at(vat, moment) { moment > now }
+      if dips[dye].has_change_at(vat, moment) { moment > now }
     }
   }
 
-  changes_at = next_change(dips, vats, schedule.next_change(cloths, now))
+  changes_at = first_change(dips, vats, schedule.next_hold_change(cloths, now))
   wet = needing(jobs, :dry)
   WorkLists {
     wax: needing(jobs, :wax),
@@ -185,14 +190,14 @@ fn free_to_dip(
   jobs.filter(job => job.need == :dip(dye) and not schedule.holds_back(cloths[job.cloth], now))
 }
 
-fn next_change(dips: [Dips], vats: [Vat], by_hours: Moment?) -> Moment? {
+fn first_change(dips: [Dips], vats: [Vat], by_hours: Moment?) -> Moment? {
   require dips.size == vats.size
   claim is_first_change(result, dips, vats, by_hours)
 
   var changes = List<Moment>()
   for dye, vat in vats {
     invariant every moment: Moment {
-      changes.has(moment) == any done in 0..dye { dips[done].changes_at(vats[done], moment) }
+      changes.has(moment) == any done in 0..dye { dips[done].has_change_at(vats[done], moment) }
     }
 
     spec earlier = changes
@@ -223,11 +228,11 @@ pub spec fn is_first_change(change: Moment?, dips: [Dips], vats: [Vat], by_hours
   dips.size == vats.size
     and (every dye, vat in vats {
       every moment: Moment {
-        if dips[dye].changes_at(vat, moment) { change is some(first) and first <= moment }
+        if dips[dye].has_change_at(vat, moment) { change is some(first) and first <= moment }
       }
     })
     and (if by_hours is some(moment) { change is some(first) and first <= moment })
     and if change is some(first) {
-      by_hours == first or any dye, vat in vats { dips[dye].changes_at(vat, first) }
+      by_hours == first or any dye, vat in vats { dips[dye].has_change_at(vat, first) }
     }
 }

@@ -171,7 +171,7 @@ pub fn Schedule.holds_back(self, cloth: Cloth, now: Moment) -> Bool {
 }
 
 // Returns the next moment at which `holds_back` changes its answer for any of these cloths.
-pub fn Schedule.next_change(self, cloths: [Cloth], now: Moment) -> Moment? {
+pub fn Schedule.next_hold_change(self, cloths: [Cloth], now: Moment) -> Moment? {
   claim if result is some(first) {
     first > now and any cloth in cloths { @holds_back(cloth, first) != @holds_back(cloth, now) }
   }
