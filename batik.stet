@@ -6,7 +6,7 @@ must not panic
 
 import ./cloth { Cloth, Need, Step, is_workable, no_deadline }
 import ./hours { Holiday, earliest }
-import ./jobs { by_urgency, job_for }
+import ./jobs { Agenda, job_for }
 import ./lists { WorkLists, is_first_change }
 import ./refusal { Refusal }
 import ./schedule { Schedule, are_valid_hours }
@@ -422,7 +422,8 @@ export fn Workshop.work_lists(self, now: Moment) -> WorkLists {
     @schedule.next_hold_change(@cloths, now),
   )
 
-  WorkLists.new(by_urgency(@cloths, @schedule), @cloths, @vats, @schedule, @is_raining, now)
+  agenda = Agenda.new(@cloths, @schedule, now)
+  WorkLists.new(agenda, @schedule.next_hold_change(@cloths, now), @vats, @is_raining, now)
 }
 
 // Returns a copy of a cloth's steps, and where it is in them.

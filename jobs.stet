@@ -29,32 +29,42 @@ pub fn job_for(number: Int, cloth: Cloth, schedule: Schedule) -> Job {
 
 pub fn Job.cannot_wait(self, now: Moment) -> Bool { @latest_start <= now }
 
-// Returns a job for each unfinished cloth, with the most urgent first. Ties go to the cloth that
-// was added first.
-pub fn by_urgency(cloths: [Cloth], schedule: Schedule) -> List<Job> {
-  claim every job in result {
-    0 <= job.cloth < cloths.size and job == job_for(job.cloth, cloths[job.cloth], schedule)
-  }
+// A job for each unfinished cloth, at one moment. Both lists have the most urgent first, and ties
+// go to the cloth that was added first.
+pub data Agenda {
+  // The jobs that the hours don't hold back.
+  free: List<Job>,
+  waiting_for_opening: List<Job>,
+}
 
+pub fn Agenda.new(cloths: [Cloth], schedule: Schedule, now: Moment) -> Agenda {
+  claim are_jobs_for(result.free, cloths, schedule)
+  claim are_jobs_for(result.waiting_for_opening, cloths, schedule)
   claim every number, cloth in cloths {
-    result.count_of(job_for(number, cloth, schedule))
+    result.free.count_of(job_for(number, cloth, schedule))
+        + result.waiting_for_opening.count_of(job_for(number, cloth, schedule))
       == if cloth.need() is :nothing | :withdrawn { 0 } else { 1 }
   }
 
-  claim are_by_urgency(result)
-
-  var jobs = List<Job>()
-  for number, cloth in cloths {
-    invariant every job in jobs { job.cloth < number }
-    invariant every later in 0..jobs.size {
-      every at in 0..later { jobs[at].cloth < jobs[later].cloth }
-    }
-
-    if cloth.need() is not :nothing | :withdrawn { jobs.push(job_for(number, cloth, schedule)) }
+  claim every number, cloth in cloths {
+    result.waiting_for_opening.count_of(job_for(number, cloth, schedule))
+      == if schedule.holds_back(cloth, now) { 1 } else { 0 }
   }
 
-  jobs.sort_by(job => job.latest_start)
-  jobs
+  claim are_by_urgency(result.free) and are_by_urgency(result.waiting_for_opening)
+
+  var free = List<Job>(), waiting_for_opening = List<Job>()
+  for number, cloth in cloths {
+    invariant are_as_added(free, number) and are_as_added(waiting_for_opening, number)
+
+    if cloth.need() is :nothing | :withdrawn { continue }
+    job = job_for(number, cloth, schedule)
+    if schedule.holds_back(cloth, now) { waiting_for_opening.push(job) } else { free.push(job) }
+  }
+
+  free.sort_by(job => job.latest_start)
+  waiting_for_opening.sort_by(job => job.latest_start)
+  Agenda { free, waiting_for_opening }
 }
 
 pub fn needing(jobs: [Job], need: Need) -> List<Job> {
@@ -76,4 +86,18 @@ pub spec fn are_by_urgency(jobs: [Job]) -> Bool {
 pub spec fn Job.is_ahead_of(self, other: Job) -> Bool {
   @latest_start < other.latest_start
     or (@latest_start == other.latest_start and @cloth < other.cloth)
+}
+
+// Whether each of the jobs is the next piece of work on one of the cloths.
+spec fn are_jobs_for(jobs: [Job], cloths: [Cloth], schedule: Schedule) -> Bool {
+  every job in jobs {
+    0 <= job.cloth < cloths.size and job == job_for(job.cloth, cloths[job.cloth], schedule)
+  }
+}
+
+// Whether the jobs are for some of the first `count` cloths, in the order those were added.
+spec fn are_as_added(jobs: [Job], count: Int) -> Bool {
+  every later, job in jobs {
+    job.cloth < count and every at in 0..later { jobs[at].cloth < job.cloth }
+  }
 }

@@ -1,9 +1,8 @@
 // Sorts the jobs into work lists.
 
 import ./batching { Dips, gather }
-import ./cloth { Cloth, Need }
-import ./jobs { Job, are_by_urgency, needing }
-import ./schedule { Schedule }
+import ./cloth { Need }
+import ./jobs { Agenda, Job, are_by_urgency, needing }
 import ./vat { Vat, can_take }
 
 // Each unfinished cloth is on exactly one list, and each list has the most urgent cloth first.
@@ -59,75 +58,42 @@ pub spec fn WorkLists.is_by_urgency(self) -> Bool {
     and every dips in @dips { dips.is_by_urgency() }
 }
 
+// `hold_change` is when a cloth next joins or leaves those that are waiting for opening.
 pub fn WorkLists.new(
-  jobs: [Job],
-  cloths: [Cloth],
+  take agenda: Agenda,
+  hold_change: Moment?,
   vats: [Vat],
-  schedule: Schedule,
   is_raining: Bool,
   now: Moment,
 ) -> WorkLists {
-  proved require every job in jobs {
+  proved require are_by_urgency(agenda.free) and are_by_urgency(agenda.waiting_for_opening)
+  proved require every job in agenda.free {
     if job.need is :dip(dye) { can_take(vats, dye, job.grams) }
   }
 
-  proved require every job in jobs {
-    0 <= job.cloth < cloths.size and job.need == cloths[job.cloth].need()
+  proved require every job in agenda.waiting_for_opening {
+    job.need is :dip(dye) and 0 <= dye < vats.size
   }
 
-  proved require are_by_urgency(jobs)
-  claim result.dips.size == vats.size
-  claim result.is_by_urgency()
-  claim is_first_change(
-    result.changes_at,
-    result.dips,
-    vats,
-    schedule.next_hold_change(cloths, now),
-  )
+  proved require if hold_change is some(change) { change > now }
+  spec free = (old agenda).free
+  spec held = (old agenda).waiting_for_opening
 
+  claim result.dips.size == vats.size and result.is_by_urgency()
+  claim result.waiting_for_opening == held
   claim every need: Need {
-    need is :nothing | :withdrawn or is_permutation(result.under(need), needing(jobs, need))
-  }
-
-  claim every job: Job {
-    result.waiting_for_opening.has(job)
-      == (jobs.has(job) and schedule.holds_back(cloths[job.cloth], now))
+    need is :nothing | :withdrawn
+      or is_permutation(result.under(need), needing(free, need) + needing(held, need))
   }
 
   claim every dye, dips in result.dips {
-    every job: Job {
-      dips.all_jobs().has(job)
-        == (jobs.has(job)
-          and job.need == :dip(dye)
-          and not schedule.holds_back(cloths[job.cloth], now))
-    }
+    is_permutation(dips.all_jobs(), needing(free, :dip(dye))) and dips.is_sound(vats[dye], now)
   }
 
-  claim every dye, vat in vats { result.dips[dye].is_sound(vat, now) }
+  claim is_first_change(result.changes_at, result.dips, vats, hold_change)
   claim if result.changes_at is some(change) { change > now }
 
-  waiting_for_opening = held_back(jobs, cloths, schedule, now)
-  dips = List.filled_by(
-    vats.size,
-    dye => gather(free_to_dip(jobs, dye, cloths, schedule, now), vats[dye], now),
-  )
-  prove every dye, planned in dips {
-    every job: Job {
-      planned.all_jobs().count_of(job)
-        == if job.need == :dip(dye) {
-          jobs.count_of(job) - waiting_for_opening.count_of(job)
-        } else {
-          0
-        }
-    }
-  }
-
-  prove every dye, planned in dips {
-    every job: Job {
-      planned.all_jobs().has(job)
-        == (job.need == :dip(dye) and jobs.has(job) and not waiting_for_opening.has(job))
-    }
-  }
+  dips = List.filled_by(vats.size, dye => gather(needing(agenda.free, :dip(dye)), vats[dye], now))
 
   // No dye's plan changes until after now.
   prove every dye, vat in vats {
@@ -136,63 +102,24 @@ pub fn WorkLists.new(
     }
   }
 
-  changes_at = first_change(dips, vats, schedule.next_hold_change(cloths, now))
-  wet = needing(jobs, :dry)
+  changes_at = first_change(dips, vats, hold_change)
+  wet = needing(agenda.free, :dry)
   WorkLists {
-    wax: needing(jobs, :wax),
+    wax: needing(agenda.free, :wax),
     dips,
-    soak: needing(jobs, :soak),
+    soak: needing(agenda.free, :soak),
     dry: if is_raining { [] } else { wet },
-    judge: needing(jobs, :judgment),
-    boil: needing(jobs, :boil),
+    judge: needing(agenda.free, :judgment),
+    boil: needing(agenda.free, :boil),
     waiting_for_sun: if is_raining { wet } else { [] },
-    waiting_for_opening,
+    waiting_for_opening: take agenda.waiting_for_opening,
     changes_at,
   }
 }
 
-fn held_back(jobs: [Job], cloths: [Cloth], schedule: Schedule, now: Moment) -> List<Job> {
-  proved require every job in jobs { 0 <= job.cloth < cloths.size }
-  claim if are_by_urgency(jobs) { are_by_urgency(result) }
-  claim every job: Job {
-    result.count_of(job)
-      == if jobs.has(job) and schedule.holds_back(cloths[job.cloth], now) {
-        jobs.count_of(job)
-      } else {
-        0
-      }
-  }
-
-  jobs.filter(job => schedule.holds_back(cloths[job.cloth], now))
-}
-
-// Returns the jobs that are ready for a dye, and aren't held back.
-fn free_to_dip(
-  jobs: [Job],
-  dye: Int,
-  cloths: [Cloth],
-  schedule: Schedule,
-  now: Moment,
-) -> List<Job> {
-  proved require every job in jobs { 0 <= job.cloth < cloths.size }
-  claim if are_by_urgency(jobs) { are_by_urgency(result) }
-  claim every job: Job {
-    result.count_of(job)
-      == if jobs.has(job)
-          and job.need == :dip(dye)
-          and not schedule.holds_back(cloths[job.cloth], now) {
-            jobs.count_of(job)
-          } else {
-            0
-          }
-  }
-
-  jobs.filter(job => job.need == :dip(dye) and not schedule.holds_back(cloths[job.cloth], now))
-}
-
-fn first_change(dips: [Dips], vats: [Vat], by_hours: Moment?) -> Moment? {
+fn first_change(dips: [Dips], vats: [Vat], hold_change: Moment?) -> Moment? {
   require dips.size == vats.size
-  claim is_first_change(result, dips, vats, by_hours)
+  claim is_first_change(result, dips, vats, hold_change)
 
   var changes = List<Moment>()
   for dye, vat in vats {
@@ -218,21 +145,26 @@ fn first_change(dips: [Dips], vats: [Vat], by_hours: Moment?) -> Moment? {
     if dips[dye].reordered_until is some(until) { changes.push(until) }
   }
 
-  if by_hours is some(change) { changes.push(change) }
+  if hold_change is some(change) { changes.push(change) }
   changes.min()
 }
 
 // Whether `change` is the first time at which any dye's plan changes or the hours change the lists,
 // or none if there's no such time.
-pub spec fn is_first_change(change: Moment?, dips: [Dips], vats: [Vat], by_hours: Moment?) -> Bool {
+pub spec fn is_first_change(
+  change: Moment?,
+  dips: [Dips],
+  vats: [Vat],
+  hold_change: Moment?,
+) -> Bool {
   dips.size == vats.size
     and (every dye, vat in vats {
       every moment: Moment {
         if dips[dye].has_change_at(vat, moment) { change is some(first) and first <= moment }
       }
     })
-    and (if by_hours is some(moment) { change is some(first) and first <= moment })
+    and (if hold_change is some(moment) { change is some(first) and first <= moment })
     and if change is some(first) {
-      by_hours == first or any dye, vat in vats { dips[dye].has_change_at(vat, first) }
+      hold_change == first or any dye, vat in vats { dips[dye].has_change_at(vat, first) }
     }
 }
