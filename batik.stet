@@ -332,7 +332,8 @@ export fn Workshop.work_lists(self, now: Moment) -> WorkLists {
     every job in result.under(need) { not @cloths[job.cloth].is_withdrawn }
   }
 
-  claim every job in result.waiting_for_opening { not @cloths[job.cloth].is_withdrawn }
+  claim every job in result.boil { @cloths[job.cloth].is_approved }
+  claim if @is_raining { result.dry.is_empty() } else { result.waiting_for_sun.is_empty() }
   claim result.is_by_urgency()
 
   // On every list and for every bath, a cloth with no deadline comes after those that have one, and
@@ -347,9 +348,7 @@ export fn Workshop.work_lists(self, now: Moment) -> WorkLists {
     }
   }
 
-  claim every job in result.boil { @cloths[job.cloth].is_approved }
-  claim if @is_raining { result.dry.is_empty() } else { result.waiting_for_sun.is_empty() }
-
+  // Each dye's baths keep the rules in batching.stet.
   claim every dye, vat in @vats {
     result.dips[dye].overloads_no_bath(vat, now)
       and result.dips[dye].keeps_nobody_waiting(vat, now)
@@ -359,7 +358,35 @@ export fn Workshop.work_lists(self, now: Moment) -> WorkLists {
       and result.dips[dye].passes_nobody_over(vat, now)
   }
 
-  // Just the ready cloths that wouldn't be out in time are waiting for opening.
+  // A cloth whose latest start has come gets a bath, unless it's waiting for opening.
+  claim every number, cloth in @cloths {
+    if cloth.need() is :dip(dye)
+        and @schedule.latest_start(cloth) <= now
+        and not @schedule.holds_back(cloth, now) {
+      result.dips[dye].has_a_bath_for(job_for(number, cloth, @schedule))
+    }
+  }
+
+  // A shop that sleeps until `changes_at` misses no cloth's latest start, and doesn't spin.
+  claim every number, cloth in @cloths {
+    if cloth.need() is :dip(dye)
+        and (now < @schedule.latest_start(cloth) < no_deadline
+          or not @schedule.holds_back(cloth, now))
+        and not result.dips[dye].has_a_bath_for(job_for(number, cloth, @schedule)) {
+      result.changes_at is some(change) and change <= @schedule.latest_start(cloth)
+    }
+  }
+
+  claim if result.changes_at is some(change) { change > now }
+  claim is_first_change(
+    result.changes_at,
+    result.dips,
+    @vats,
+    @schedule.next_hold_change(@cloths, now),
+  )
+
+  // The rest are about closing. Just the ready cloths that wouldn't be out in time are waiting for
+  // opening. Each of those needs a dip, so none is withdrawn.
   claim every number, cloth in @cloths {
     result.waiting_for_opening.has(job_for(number, cloth, @schedule))
       == @schedule.holds_back(cloth, now)
@@ -387,25 +414,7 @@ export fn Workshop.work_lists(self, now: Moment) -> WorkLists {
     }
   }
 
-  claim every number, cloth in @cloths {
-    if cloth.need() is :dip(dye)
-        and @schedule.latest_start(cloth) <= now
-        and not @schedule.holds_back(cloth, now) {
-      result.dips[dye].has_a_bath_for(job_for(number, cloth, @schedule))
-    }
-  }
-
-  // A shop that sleeps until `changes_at` misses no cloth's latest start, and doesn't spin.
-  claim every number, cloth in @cloths {
-    if cloth.need() is :dip(dye)
-        and (now < @schedule.latest_start(cloth) < no_deadline
-          or not @schedule.holds_back(cloth, now))
-        and not result.dips[dye].has_a_bath_for(job_for(number, cloth, @schedule)) {
-      result.changes_at is some(change) and change <= @schedule.latest_start(cloth)
-    }
-  }
-
-  // Nor does it miss a cloth's joining or leaving those that are waiting for opening.
+  // `changes_at` misses no cloth's joining or leaving those that are waiting for opening.
   claim every cloth in @cloths {
     every later: Moment {
       if later > now and @schedule.holds_back(cloth, later) != @schedule.holds_back(cloth, now) {
@@ -413,14 +422,6 @@ export fn Workshop.work_lists(self, now: Moment) -> WorkLists {
       }
     }
   }
-
-  claim if result.changes_at is some(change) { change > now }
-  claim is_first_change(
-    result.changes_at,
-    result.dips,
-    @vats,
-    @schedule.next_hold_change(@cloths, now),
-  )
 
   agenda = Agenda.new(@cloths, @schedule, now)
   WorkLists.new(agenda, @schedule.next_hold_change(@cloths, now), @vats, @is_raining, now)
