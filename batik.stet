@@ -5,11 +5,12 @@
 must not panic
 
 import ./cloth { Cloth, Need, Step, is_workable, no_deadline }
-import ./hours { Holiday, earliest }
+import ./hours { Holiday }
 import ./jobs { Agenda, job_for }
 import ./lists { WorkLists, is_first_change }
 import ./refusal { Refusal }
 import ./schedule { Schedule, are_valid_hours }
+import ./time_limits { earliest }
 import ./vat { Bath, Dye, Vat, can_take }
 import ./week { Spell }
 

@@ -1,6 +1,7 @@
 // One cloth's way through its recipe.
 
 import ./refusal { Refusal }
+import ./time_limits { latest }
 
 // A dip names its dye by number.
 pub type Action = wax | dip(Int) | dry | boil
@@ -19,7 +20,7 @@ pub type Need = wax | dip(Int) | soak | dry | judgment | boil | nothing | withdr
 
 // The `due` for a cloth that can wait as long as it has to. It's the latest Moment that there is,
 // and a larger number, such as INT64_MAX, would stop the call.
-export const no_deadline: Moment = Moment.epoch() + (1 << 59) * 1us
+export const no_deadline: Moment = latest
 
 pub type Cloth {
   pub readonly grams: u32,

@@ -3,13 +3,11 @@
 part proofs/hours
 
 import ./refusal { Refusal }
-import ./week { Span, Spell, Time, Week, end_of_time, week_micros }
+import ./time_limits { Time, earliest, end_of_time, opening_limit, reading_limit, week_micros }
+import ./week { Span, Spell, Week }
 
 // Cancels, whole, each spell that opens at or after `begins` and before `ends`.
 pub data Holiday { begins: Moment, ends: Moment }
-
-// About 18,000 years ago.
-pub const earliest = Moment.epoch() - (1 << 59) * 1us
 
 // What holidays come to: from the opening of the first spell that they cancel, until that of the
 // next one that they leave.
@@ -81,7 +79,7 @@ fn merged(closures: [Closure]) -> List<Closure> {
 pub fn Hours.last_spell(self, moment: Moment, at_least: Int = 0) -> Span {
   proved require at_least <= @week.longest
   claim @has(result) and result.lasts(at_least) and result.opens <= moment.micros()
-  claim first_time <= result.opens < result.closes < result.opens + week_micros
+  claim -opening_limit <= result.opens < result.closes < result.opens + week_micros
   claim every other: Span {
     if @has(other) and other.lasts(at_least) and other.opens <= moment.micros() {
       other == result or other.closes < result.opens
@@ -90,7 +88,7 @@ pub fn Hours.last_spell(self, moment: Moment, at_least: Int = 0) -> Span {
 
   var spell = @week.last_spell(moment.micros(), at_least)
   while @closure_at(spell.opens) is some(closure) {
-    decreases spell.opens - first_time
+    decreases spell.opens + opening_limit
 
     spell = @week.last_spell(closure.from - 1, at_least)
   }
@@ -111,7 +109,7 @@ pub fn Hours.next_spell(self, moment: Moment, at_least: Int = 0) -> Span {
 
   var spell = @week.next_spell(moment.micros(), at_least)
   while @closure_at(spell.opens) is some(closure) {
-    decreases max(last_time - spell.opens, 0)
+    decreases max(opening_limit - spell.opens, 0)
 
     spell = @week.next_spell(closure.until, at_least)
   }
@@ -133,7 +131,7 @@ pub fn Hours.first_past_closing(self, margin: Int, now: Moment) -> Moment? {
   only_on_holidays = not @week.has_break_over(margin)
   var moment = now
   loop {
-    decreases last_time - moment.micros()
+    decreases opening_limit - moment.micros()
 
     spell = @last_spell(moment)
     var next = spell.closes + margin
@@ -189,7 +187,8 @@ pub fn Hours.count_back(self, open_time: Duration, end: Moment) -> Moment {
 // Reads a clock that runs only while the shop is open. With it, a step takes no longer to plan for
 // crossing many weeks or holidays.
 fn Hours.clock_at(self, time: Time) -> Int {
-  claim -(1 << 62) - (1 << 61) <= result <= 1 << 61
+  // It's the week's reading, less what holidays have taken, which can't be more than all of time.
+  claim -2 * reading_limit <= result <= reading_limit
 
   begun = @closures_begun(time)
   resumed = if begun > 0 { max(time, @closures[begun - 1].until) } else { time }
@@ -198,7 +197,7 @@ fn Hours.clock_at(self, time: Time) -> Int {
 
 // Returns the last time at which that clock shows `reading`, or none if that's too far off.
 fn Hours.time_at(self, reading: Int) -> Time? {
-  proved require reading <= 1 << 61
+  proved require reading <= reading_limit
   claim if reading < @clock_at(-end_of_time) { result is none }
   claim if @clock_at(-end_of_time) <= reading < @clock_at(end_of_time) {
     result is some(time)
@@ -245,10 +244,6 @@ fn Hours.closures_begun(self, time: Int) -> Int {
 fn moment_at(time: Int) -> Moment { Moment.epoch() + time * 1us }
 
 // The rest of this file defines the terms that the claims use.
-
-// No spell that a search comes to opens outside these times.
-const first_time = -(1 << 59) - week_micros
-const last_time = (1 << 59) + week_micros
 
 // Whether `span` is one of the week's spells, and isn't canceled.
 pub spec fn Hours.has(self, span: Span) -> Bool {
@@ -302,7 +297,7 @@ spec fn is_covered(time: Int, closures: [Closure]) -> Bool {
 }
 
 spec fn Closure.suits(self, week: Week) -> Bool {
-  earliest.micros() <= @from <= @until <= last_time
+  earliest.micros() <= @from <= @until <= opening_limit
     and week.next_spell(@from).opens == @from
     and week.next_spell(@until).opens == @until
 }

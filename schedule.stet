@@ -3,8 +3,9 @@
 part proofs/schedule
 
 import ./cloth { Cloth, Step, no_deadline }
-import ./hours { Holiday, Hours, earliest }
+import ./hours { Holiday, Hours }
 import ./refusal { Refusal }
+import ./time_limits { earliest }
 import ./week { Span, Spell, Week, are_a_week }
 
 // The crew stays for less than 15 minutes after closing, to lift cloth out.

@@ -3,20 +3,13 @@
 part proofs/week
 
 import ./refusal { Refusal }
+import ./time_limits { Time, end_of_time, reading_limit, week_micros }
 
 // An opening and a closing time, counted from the week's beginning. Both instants count as open.
 pub data Spell { opens: Duration, closes: Duration }
 
-pub const end_of_time = 1 << 60
-
-// A Moment's microseconds. The weeks run on past the first and last Moment, where its own
-// arithmetic would clamp.
-pub type Time = Int where -end_of_time <= it <= end_of_time
-
 // A spell as it falls in one particular week.
 pub data Span { opens: Int, closes: Int }
-
-pub const week_micros = 7 * 24 * 3600 * 1_000_000
 
 pub type Week {
   pub readonly begins: Moment,
@@ -38,7 +31,7 @@ pub fn Week.new(begins: Moment, spells: [Spell]) -> Week fails Refusal {
   for at, spell in spells {
     invariant are_in_order(spells[..at])
 
-    if spell.opens < 0s or spell.closes >= 7 * 24h { fail :spell_outside_week }
+    if spell.opens < 0s or spell.closes.micros() >= week_micros { fail :spell_outside_week }
     if spell.closes <= spell.opens { fail :empty_spell }
     if at > 0 and spell.opens <= spells[at - 1].closes { fail :spells_out_of_order }
   }
@@ -110,7 +103,7 @@ pub fn Week.has_break_over(self, length: Int) -> Bool {
 
 // Reads a clock that runs only during spells, and shows zero at `begins`.
 pub fn Week.clock_at(self, time: Time) -> Int {
-  claim -(1 << 61) <= result <= 1 << 61
+  claim -reading_limit <= result <= reading_limit
 
   weeks = (time - @begins.micros()).floor_div(week_micros)
   offset = time - @start_of(time)
@@ -145,7 +138,7 @@ pub fn Week.time_at(self, reading: Int) -> Time? {
 
   // A reading between those at the two ends of time falls in a week between theirs.
   spec first_week = (-end_of_time - @begins.micros()).floor_div(week_micros)
-  spec last_week = ((end_of_time) - @begins.micros()).floor_div(week_micros)
+  spec last_week = (end_of_time - @begins.micros()).floor_div(week_micros)
   prove if @clock_at(-end_of_time) <= reading { first_week <= weeks and -end_of_time <= exact }
   prove if reading < @clock_at(end_of_time) { weeks <= last_week and exact < end_of_time }
   Time.of(exact)
@@ -173,12 +166,14 @@ fn Week.opened_by(self, offset: Int) -> Int {
 fn Spell.length(self) -> Int { @closes.micros() - @opens.micros() }
 
 fn Spell.in_week(self, start: Int) -> Span {
-  proved require -(1 << 61) <= start <= 1 << 61
+  // A week may begin a little beyond the end of time, and this leaves ample room for that.
+  proved require -2 * end_of_time <= start <= 2 * end_of_time
 
   Span { opens: start + @opens.micros(), closes: start + @closes.micros() }
 }
 
-// The rest of this file defines the terms that the claims use.
+// The rest of this file defines the terms that the claims use. Those that say what a week is give
+// its length as 168h, so that a slip in `week_micros` wouldn't change them too.
 
 // Whether there's at least one spell, and they keep the rules for a week.
 pub spec fn are_a_week(spells: [Spell]) -> Bool { spells.size > 0 and are_in_order(spells) }

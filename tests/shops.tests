@@ -2,9 +2,9 @@
 
 import ../batching { Dips }
 import ../batik { Workshop }
-import ../hours { earliest }
 import ../jobs { Job }
 import ../samples { at, eight_to_four, indigo_dye }
+import ../time_limits { earliest }
 import ../week { Spell }
 
 // Returns a shop whose dye 0 is indigo. It has no cloths, and no hours yet.
