@@ -53,18 +53,24 @@ pub fn Agenda.new(cloths: [Cloth], schedule: Schedule, now: Moment) -> Agenda {
 
   claim are_by_urgency(result.free) and are_by_urgency(result.waiting_for_opening)
 
-  var free = List<Job>(), waiting_for_opening = List<Job>()
+  var free = List<Job>(), held = List<Job>()
   for number, cloth in cloths {
-    invariant are_as_added(free, number) and are_as_added(waiting_for_opening, number)
+    invariant every later in 0..free.size {
+      every at in 0..later { free[at].cloth < free[later].cloth }
+    }
+
+    invariant every later in 0..held.size {
+      every at in 0..later { held[at].cloth < held[later].cloth }
+    }
 
     if cloth.need() is :nothing | :withdrawn { continue }
     job = job_for(number, cloth, schedule)
-    if schedule.holds_back(cloth, now) { waiting_for_opening.push(job) } else { free.push(job) }
+    if schedule.holds_back(cloth, now) { held.push(job) } else { free.push(job) }
   }
 
   free.sort_by(job => job.latest_start)
-  waiting_for_opening.sort_by(job => job.latest_start)
-  Agenda { free, waiting_for_opening }
+  held.sort_by(job => job.latest_start)
+  Agenda { free, waiting_for_opening: held }
 }
 
 pub fn needing(jobs: [Job], need: Need) -> List<Job> {
@@ -92,12 +98,5 @@ pub spec fn Job.is_ahead_of(self, other: Job) -> Bool {
 spec fn are_jobs_for(jobs: [Job], cloths: [Cloth], schedule: Schedule) -> Bool {
   every job in jobs {
     0 <= job.cloth < cloths.size and job == job_for(job.cloth, cloths[job.cloth], schedule)
-  }
-}
-
-// Whether the jobs are for some of the first `count` cloths, in the order those were added.
-spec fn are_as_added(jobs: [Job], count: Int) -> Bool {
-  every later, job in jobs {
-    job.cloth < count and every at in 0..later { jobs[at].cloth < job.cloth }
   }
 }
