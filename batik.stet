@@ -59,7 +59,7 @@ pub type Workshop {
   claim every method {
     every at, vat in old @vats { at < @vats.size and @vats[at].dye == vat.dye }
   }
-  // Reports about dyes and baths leave every cloth alone.
+  // Reports about dyes, baths, rain, hours and spare time leave every cloth alone.
   claim every method except [add_cloth, immerse, finish_step, approve_shade, add_dips, withdraw] {
     @cloths == old @cloths
   }

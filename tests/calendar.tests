@@ -1,5 +1,6 @@
-// A slow model of the shop's hours, from the ticket's words. It only ever works forward, a spell at
-// a time, and finds a latest start by trying. It calls none of the library's code.
+// A slow model of the rules for hours and latest starts, which are in README.md and NOTES.md. It
+// only ever works forward, a spell at a time, and finds a latest start by trying. It calls none of
+// the library's code.
 
 import random
 import ../cloth { Step, no_deadline }
