@@ -15,9 +15,5 @@ proof fn scant_batch_has_every_light_cloth(ready: [Job], filled: Load, room: Int
   claim every job in filled.left_out { 2 * job.grams > dye.strength }
   claim light_weight(ready, dye) <= weight(filled.batch)
 
-  prove every job in filled.batch { job.grams <= weight(filled.batch) }
-  prove every job in ready { filled.batch.has(job) or filled.left_out.has(job) }
-  prove light_weight(filled.left_out, dye) == 0
   prove light_weight(filled.batch, dye) <= weight(filled.batch)
-  prove light_weight(ready, dye) == light_weight(filled.batch + filled.left_out, dye)
 }

@@ -17,10 +17,7 @@ proof fn Schedule.meets_both_conditions(
   require @is_last_with_spare(last_chance, steps, 0s, due)
   require start == @last_begin_by(steps[0], min(spare_after, @count_back(@spare_time, last_chance)))
   claim if start != earliest { @keeps_spare_time(steps, start, due) } by {
-    hours = @hours else never
-    spare_before = @count_back(@spare_time, last_chance)
     @can_begin_sooner(steps, start, spare_after, @spare_time, due)
-    hours.open_time_adds_up(start.micros(), spare_before.micros(), last_chance.micros())
   }
 
   claim every begin: Moment {
