@@ -29,8 +29,7 @@ pub fn job_for(number: Int, cloth: Cloth, schedule: Schedule) -> Job {
 
 pub fn Job.cannot_wait(self, now: Moment) -> Bool { @latest_start <= now }
 
-// A job for each unfinished cloth, at one moment. Both lists have the most urgent first, and ties
-// go to the cloth that was added first.
+// A job for each unfinished cloth, at one moment. Both lists have the most urgent first.
 pub data Agenda {
   // The jobs that the hours don't hold back.
   free: List<Job>,
@@ -40,37 +39,48 @@ pub data Agenda {
 pub fn Agenda.new(cloths: [Cloth], schedule: Schedule, now: Moment) -> Agenda {
   claim are_jobs_for(result.free, cloths, schedule)
   claim are_jobs_for(result.waiting_for_opening, cloths, schedule)
-  claim every number, cloth in cloths {
-    result.free.count_of(job_for(number, cloth, schedule))
-        + result.waiting_for_opening.count_of(job_for(number, cloth, schedule))
-      == if cloth.need() is :nothing | :withdrawn { 0 } else { 1 }
-  }
 
+  // Each unfinished cloth has one job, on one of the two lists.
   claim every number, cloth in cloths {
     result.waiting_for_opening.count_of(job_for(number, cloth, schedule))
       == if schedule.holds_back(cloth, now) { 1 } else { 0 }
   }
 
-  claim are_by_urgency(result.free) and are_by_urgency(result.waiting_for_opening)
-
-  var free = List<Job>(), held = List<Job>()
-  for number, cloth in cloths {
-    invariant every later in 0..free.size {
-      every at in 0..later { free[at].cloth < free[later].cloth }
-    }
-
-    invariant every later in 0..held.size {
-      every at in 0..later { held[at].cloth < held[later].cloth }
-    }
-
-    if cloth.need() is :nothing | :withdrawn { continue }
-    job = job_for(number, cloth, schedule)
-    if schedule.holds_back(cloth, now) { held.push(job) } else { free.push(job) }
+  claim every number, cloth in cloths {
+    result.free.count_of(job_for(number, cloth, schedule))
+      == if is_free(cloth, schedule, now) { 1 } else { 0 }
   }
 
-  free.sort_by(job => job.latest_start)
-  held.sort_by(job => job.latest_start)
-  Agenda { free, waiting_for_opening: held }
+  claim are_by_urgency(result.free) and are_by_urgency(result.waiting_for_opening)
+
+  var free = by_urgency(cloths, schedule)
+  waiting_for_opening = free.filter(job => schedule.holds_back(cloths[job.cloth], now))
+  free.retain(job => not schedule.holds_back(cloths[job.cloth], now))
+  Agenda { free, waiting_for_opening }
+}
+
+// Returns a job for each unfinished cloth, with the most urgent first. Ties go to the cloth that
+// was added first.
+fn by_urgency(cloths: [Cloth], schedule: Schedule) -> List<Job> {
+  claim are_jobs_for(result, cloths, schedule)
+  claim every number, cloth in cloths {
+    result.count_of(job_for(number, cloth, schedule))
+      == if cloth.need() is :nothing | :withdrawn { 0 } else { 1 }
+  }
+
+  claim are_by_urgency(result)
+
+  var jobs = List<Job>()
+  for number, cloth in cloths {
+    invariant every later in 0..jobs.size {
+      every at in 0..later { jobs[at].cloth < jobs[later].cloth }
+    }
+
+    if cloth.need() is not :nothing | :withdrawn { jobs.push(job_for(number, cloth, schedule)) }
+  }
+
+  jobs.sort_by(job => job.latest_start)
+  jobs
 }
 
 pub fn needing(jobs: [Job], need: Need) -> List<Job> {
@@ -92,6 +102,11 @@ pub spec fn are_by_urgency(jobs: [Job]) -> Bool {
 pub spec fn Job.is_ahead_of(self, other: Job) -> Bool {
   @latest_start < other.latest_start
     or (@latest_start == other.latest_start and @cloth < other.cloth)
+}
+
+// Whether a cloth has work left, and isn't waiting for opening.
+spec fn is_free(cloth: Cloth, schedule: Schedule, now: Moment) -> Bool {
+  cloth.need() is not :nothing | :withdrawn and not schedule.holds_back(cloth, now)
 }
 
 // Whether each of the jobs is the next piece of work on one of the cloths.
