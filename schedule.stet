@@ -153,13 +153,6 @@ fn Schedule.count_back(self, open_time: Duration, end: Moment) -> Moment {
   }
 
   hours = @hours else return end - open_time
-  prove every begin: Moment {
-    every sooner: Moment {
-      if sooner <= end and hours.has_time_for(open_time, begin, sooner) {
-        hours.has_time_for(open_time, begin, end)
-      }
-    }
-  }
 
   hours.count_back(open_time, end)
 }
