@@ -425,7 +425,16 @@ export fn Workshop.work_lists(self, now: Moment) -> WorkLists {
   }
 
   agenda = Agenda.new(@cloths, @schedule, now)
-  WorkLists.new(agenda, @schedule.next_hold_change(@cloths, now), @vats, @is_raining, now)
+  lists = WorkLists.new(agenda, @schedule.next_hold_change(@cloths, now), @vats, @is_raining, now)
+
+  // Whatever is listed comes from the agenda, so it's for one of the workshop's cloths.
+  prove every need: Need {
+    every job in lists.under(need) {
+      0 <= job.cloth < @cloths.size and job == job_for(job.cloth, @cloths[job.cloth], @schedule)
+    }
+  }
+
+  lists
 }
 
 // Returns a copy of a cloth's steps, and where it is in them.

@@ -39,6 +39,7 @@ pub data Agenda {
 pub fn Agenda.new(cloths: [Cloth], schedule: Schedule, now: Moment) -> Agenda {
   claim are_jobs_for(result.free, cloths, schedule)
   claim are_jobs_for(result.waiting_for_opening, cloths, schedule)
+  claim every job in result.free { not schedule.holds_back(cloths[job.cloth], now) }
 
   // Each unfinished cloth has one job, on one of the two lists.
   claim every number, cloth in cloths {

@@ -87,9 +87,12 @@ pub fn WorkLists.new(
   }
 
   claim every dye, dips in result.dips {
-    is_permutation(dips.all_jobs(), needing(free, :dip(dye))) and dips.is_sound(vats[dye], now)
+    every job: Job {
+      dips.all_jobs().has(job) == (free.has(job) and job.need == :dip(dye))
+    }
   }
 
+  claim every dye, vat in vats { result.dips[dye].is_sound(vat, now) }
   claim is_first_change(result.changes_at, result.dips, vats, hold_change)
   claim if result.changes_at is some(change) { change > now }
 
